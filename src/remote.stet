@@ -1,0 +1,43 @@
+// Handles one remote caller's connection: it reads each line, runs it, and sends the reply.
+import net
+import server/listener
+import ./protocol { Command }
+import ./report
+import ./state { database }
+
+const max_line_size = 1_024
+
+pub const options: listener.Options = listener.Options {
+  idle_timeout: 5m,
+  request_read_timeout: 30s,
+  shutdown_timeout: 4s,
+}
+
+pub fn handle_connection(edit connection: listener.Connection) {
+  loop {
+    connection.mark_idle()  // A shutdown doesn't wait for a connection that is between requests.
+    command = protocol.parse(connection.read_line(max_line_size)) catch protocol.BadLine(e) {
+      connection.send("ERR {e.name}\n")
+
+      // The caller may be speaking another protocol, so its later lines mustn't run as commands.
+      if e is :unknown { return }
+      continue
+    }
+
+    connection.send("{respond(command)}\n")
+  }
+}
+
+fn respond(command: Command) -> Text {
+  match command {
+    :layers => "OK {report.layers(database.state().tank)}"
+  }
+}
+
+pub fn send_goodbye(socket: net.Conn, reason: listener.EndReason) {
+  match reason {
+    :full => _ = Net.write(socket, "ERR full\n")
+    :too_long => _ = Net.write(socket, "ERR too_long\n")
+    :draining | :idle | :stopped(_) | :closed | :aborted => {}
+  }
+}
