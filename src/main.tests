@@ -16,6 +16,9 @@ fn send(connection: Str, line: Str) -> Text {
 test "a new tank is hot from top to bottom" {
   with_server(() => {
     expect send("utility", "LAYERS") == "OK" + " 55.0".repeat(12)
+    expect send("utility", "STATUS") == "OK element=none usable_l=288 stored_wh=10047"
+    expect send("utility", "ENERGY")
+      == "OK initial_j=36169200 heated_j=0 stored_j=36169200 used_j=0 lost_j=0"
   })
 }
 

@@ -1,6 +1,6 @@
 // Parses the lines that remote callers send. README.md lists the commands.
 
-pub type Command = layers
+pub type Command = status | layers | energy
 
 // The caller gets "ERR" and the case's name.
 pub type BadLine =
@@ -10,8 +10,10 @@ pub type BadLine =
 pub fn parse(line: [u8]) -> Command {
   text = line.utf8() else fail BadLine.unknown
   match text.words().list() {
+    ["STATUS"] => :status
     ["LAYERS"] => :layers
-    ["LAYERS", ..] => fail BadLine.arguments
+    ["ENERGY"] => :energy
+    ["STATUS" | "LAYERS" | "ENERGY", ..] => fail BadLine.arguments
     else => fail BadLine.unknown
   }
 }

@@ -30,7 +30,9 @@ pub fn handle_connection(edit connection: listener.Connection) {
 
 fn respond(command: Command) -> Text {
   match command {
-    :layers => "OK {report.layers(database.state().tank)}"
+    :status => "OK {report.status(database.state().heater)}"
+    :layers => "OK {report.layers(database.state().heater)}"
+    :energy => "OK {report.energy(database.state().heater.tank)}"
   }
 }
 

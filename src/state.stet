@@ -1,9 +1,9 @@
 // What the server saves.
 import server/saved_state
 import server/store
-import ./tank { Tank }
+import ./heater { Heater }
 
-pub type State { pub readonly tank: Tank = Tank.new() }
+pub type State { pub readonly heater: Heater = Heater() }
 
 pub State is store.Tables
 

@@ -44,7 +44,7 @@ pub fn heat_at(temperature: Temperature) -> Heat {
 // Rounds down.
 pub fn temperature_of(heat: Heat) -> Temperature { inlet_temperature + heat / joules_per_tenth }
 
-const new_tank_joules = layer_count * heat_at(new_tank_temperature)
+pub const new_tank_joules = layer_count * heat_at(new_tank_temperature)
 
 pub type Tank {
   pub readonly layers: [Heat; layer_count],  // from the bottom up

@@ -1,0 +1,35 @@
+// What the heater's sensors measure, and what can be worked out from that alone. There's a
+// thermometer on each layer, which reads in tenths of a degree.
+import arrays
+import ./tank { Element, Tank, Temperature, layer_count, layer_ml }
+
+// Water is usable if it's hot enough for a shower.
+pub const shower_temperature = 400
+
+pub data Readings {
+  temperatures: [Temperature; layer_count],  // from the bottom up
+}
+
+pub fn read(water: Tank) -> Readings {
+  Readings { temperatures: arrays.map(water.layers, heat => tank.temperature_of(heat)) }
+}
+
+pub fn Readings.at(self, element: Element) -> Temperature { @temperatures[element.layer] }
+
+// The heat in the tank, above that of cold water.
+pub fn Readings.stored_joules(self) -> Int {
+  @temperatures.sum(temperature => tank.heat_at(temperature))
+}
+
+// How much shower water the tank could supply, when its hot layers are mixed with cold water.
+pub fn Readings.usable_ml(self) -> Int { @temperatures.sum(temperature => shower_ml(temperature)) }
+
+fn shower_ml(temperature: Temperature) -> Size {
+  if temperature < shower_temperature { return 0 }
+  layer_ml * (temperature - tank.inlet_temperature) / (shower_temperature - tank.inlet_temperature)
+}
+
+expect shower_ml(399) == 0
+expect shower_ml(400) == 16_000
+expect shower_ml(700) == 32_000
+expect read(Tank.new()).usable_ml() == 288_000

@@ -1,0 +1,20 @@
+// Chooses which element to run, to bring the tank to a target temperature.
+import ./sensors { Readings }
+import ./tank { Element, Temperature }
+
+pub const normal_target = 550
+
+// An element starts this far below the target, so that it doesn't keep switching on and off.
+const deadband = 50
+
+// The upper element goes first, because it makes a little water usable quickly.
+pub fn choose(target: Temperature, readings: Readings, running: Element?) -> Element? {
+  claim if result is some(element) { readings.at(element) < target }
+
+  for element in [Element.upper, Element.lower] {
+    threshold = if running == element { target } else { target - deadband }
+    if readings.at(element) < threshold { return element }
+  }
+
+  none
+}
