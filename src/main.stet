@@ -6,12 +6,14 @@ import system
 import tasks
 import server/listener
 import server/saved_state
+import ./pace
 import ./remote
 import ./state { database }
 
 data Options is cli.Cli {
-  listen: net.Address,  // where remote callers connect
-  data: cli.File?,      // the folder that the heater is saved in (data by default)
+  listen: net.Address,    // where remote callers connect
+  data: cli.File?,        // the folder that the heater is saved in (data by default)
+  speed: pace.Speed = 1,  // simulated seconds per real second, from 0 to 3600
 }
 
 fn main() {
@@ -19,11 +21,11 @@ fn main() {
   options = cli.read<Options>("heater")
   data: Path = options.data?.path() else "data"
   with saved_state.Store = database.open_in(data, saved_state.Options {}) {
-    database.upkeep().run(() => serve_callers(options.listen))
+    database.upkeep().run(() => serve_callers(options.listen, options.speed))
   }
 }
 
-fn serve_callers(address: net.Address) {
+fn serve_callers(address: net.Address, speed: pace.Speed) {
   has_listened = listener.serve(
     address.host,
     address.port,
@@ -31,6 +33,7 @@ fn serve_callers(address: net.Address) {
     port => Console.line("listening on {address.line_with_port(port)}"),
     connection => remote.handle_connection(edit connection),
     remote.send_goodbye,
+    background: () => pace.run(speed),
   )
   if not has_listened { tasks.quit(1) }
 }

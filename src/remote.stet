@@ -30,7 +30,7 @@ pub fn handle_connection(edit connection: listener.Connection) {
 
 fn respond(command: Command) -> Text {
   match command {
-    :status => "OK {report.status(database.state().heater)}"
+    :status => "OK {report.status(database.state())}"
     :layers => "OK {report.layers(database.state().heater)}"
     :energy => "OK {report.energy(database.state().heater.tank)}"
   }

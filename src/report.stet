@@ -1,12 +1,16 @@
 // Words what the heater tells its callers.
 import ./heater { Heater }
-import ./tank { Tank }
+import ./state { State }
+import ./tank { Tank, steps_per_day, steps_per_minute }
 
 const joules_per_watt_hour = 3_600
 
-pub fn status(heater: Heater) -> Text {
+pub fn status(state: State) -> Text {
+  heater = state.heater
   readings = heater.controller.readings
   fields: List<Text> = [
+    "day={state.steps / steps_per_day + 1}",
+    "time={time_of_day(state.steps)}",
     "element={heater.powered()?.name else "none"}",
     "usable_l={readings.usable_ml() / 1_000}",
     "stored_wh={readings.stored_joules() / joules_per_watt_hour}",
@@ -23,6 +27,11 @@ pub fn layers(heater: Heater) -> Text {
 pub fn energy(water: Tank) -> Text {
   sources = "initial_j={tank.new_tank_joules} heated_j={water.heated}"
   "{sources} stored_j={water.layers.sum()} used_j={water.used} lost_j={water.lost}"
+}
+
+fn time_of_day(steps: Size) -> Text {
+  minutes = (steps % steps_per_day) / steps_per_minute
+  "{(minutes / 60).zero_pad(2)}:{(minutes % 60).zero_pad(2)}"
 }
 
 fn tenths(number: Size) -> Text { "{number / 10}.{number % 10}" }
