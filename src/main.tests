@@ -6,8 +6,14 @@ import server/scenarios {
 
 with scenarios
 
+const token = "0123456789abcdef0123456789abcdef"
+
 fn with_server_at(speed: Int, scenario: fn()) {
-  scenarios.run(main, settings: ["--listen", "127.0.0.1:8090", "--speed", "{speed}"], scenario)
+  scenarios.run(
+    main,
+    settings: ["TOKENS=utility:{token}", "--listen", "127.0.0.1:8090", "--speed", "{speed}"],
+    scenario,
+  )
 }
 
 // The heater's own time stands still here.
@@ -19,26 +25,43 @@ fn send(connection: Str, line: Str) -> Text {
   write_bytes(connection, "{line}\n", 10s).bytes().utf8_lossy().trim_end()
 }
 
+fn sign_in(connection: Str) { expect send(connection, "AUTH {token}") == "OK" }
+
+// Sends one command on a connection of its own.
+fn ask(line: Str) -> Text {
+  sign_in("caller")
+  reply = send("caller", line)
+  scenarios.close("caller")
+  reply
+}
+
 // Returns one field of the heater's status.
 fn status(name: Str) -> Text {
-  reply = send("reader", "STATUS")
-  scenarios.close("reader")
+  reply = ask("STATUS")
   values = reply.words().filter_map(word => word.strip_prefix("{name}="))
   values.first() else panic("no {name} in: {reply}")
 }
 
 test "a new tank is hot from top to bottom" {
   with_server(() => {
-    expect send("utility", "LAYERS") == "OK" + " 55.0".repeat(12)
-    expect send("utility", "STATUS")
-      == "OK day=1 time=00:00 element=none usable_l=288 stored_wh=10047"
-    expect send("utility", "ENERGY")
-      == "OK initial_j=36169200 heated_j=0 stored_j=36169200 used_j=0 lost_j=0"
+    expect ask("LAYERS") == "OK" + " 55.0".repeat(12)
+    expect ask("STATUS") == "OK day=1 time=00:00 element=none usable_l=288 stored_wh=10047"
+    expect ask("ENERGY") == "OK initial_j=36169200 heated_j=0 stored_j=36169200 used_j=0 lost_j=0"
+  })
+}
+
+test "a caller without a valid token is turned away before any command runs" {
+  with_server(() => {
+    first_line = each("STATUS", "AUTH", "AUTH wrong", "AUTH {token}0", "AUTH utility", "")
+    reply = write_bytes("stranger", "{first_line}\nSTATUS\n", 1s)
+    expect reply.bytes() == "ERR auth\n"
+    expect reply.is_closed()
   })
 }
 
 test "a line that isn't a command closes the connection, and bad arguments don't" {
   with_server(() => {
+    sign_in("utility")
     expect send("utility", "LAYERS 3") == "ERR arguments"
     reply = write_bytes("utility", "HELLO\nLAYERS\n", 1s)
     expect reply.bytes() == "ERR unknown\n"
@@ -49,7 +72,7 @@ test "a line that isn't a command closes the connection, and bad arguments don't
 
 test "a shutdown doesn't wait for an idle caller" {
   with_server(() => {
-    expect send("utility", "LAYERS").starts_with("OK")
+    sign_in("utility")
     since = checkpoint()
     send_sigterm()
     expect since.exit_codes() == [0]

@@ -1,5 +1,7 @@
 // Handles one remote caller's connection: it reads each line, runs it, and sends the reply.
 import net
+import server/auth_throttle
+import server/config
 import server/listener
 import ./protocol { Command }
 import ./report
@@ -13,7 +15,9 @@ pub const options: listener.Options = listener.Options {
   shutdown_timeout: 4s,
 }
 
-pub fn handle_connection(edit connection: listener.Connection) {
+pub fn handle_connection(edit connection: listener.Connection, tokens: config.Tokens) {
+  if not sign_in(edit connection, tokens) { return }
+
   loop {
     connection.mark_idle()  // A shutdown doesn't wait for a connection that is between requests.
     command = protocol.parse(connection.read_line(max_line_size)) catch protocol.BadLine(e) {
@@ -26,6 +30,24 @@ pub fn handle_connection(edit connection: listener.Connection) {
 
     connection.send("{respond(command)}\n")
   }
+}
+
+// Reads the first line, which has to be AUTH with a valid token.
+fn sign_in(edit connection: listener.Connection, tokens: config.Tokens) -> Bool {
+  connection.mark_idle()
+  line = connection.read_line(max_line_size).utf8_lossy()
+  outcome = match line.words().list() {
+    ["AUTH", token] => auth_throttle.verify_token_text(connection.socket, token, tokens)
+    else => :invalid
+  }
+
+  connection.send(match outcome {
+    :valid(_) => "OK\n"
+    :invalid => "ERR auth\n"
+    :try_later => "ERR try_later\n"
+  })
+
+  outcome is :valid(_)
 }
 
 fn respond(command: Command) -> Text {
