@@ -1,25 +1,85 @@
 // The heater's decisions. It knows the tank only through the sensors.
 import bytes { Bytes }
+import ./requests { Answer, Ending, EventKind, Obstacle, Request }
 import ./sensors { Readings }
-import ./tank { Element }
+import ./tank { Element, Temperature, steps_per_minute }
 import ./thermostat
+
+// In liters of shower water. The thermostat keeps more than the largest minimum in the tank, so
+// any minimum can be met.
+pub type Minimum = Int where 0 <= it <= 200
+
+pub data Event { kind: EventKind, steps_left: Size }
 
 pub type Controller {
   pub readonly readings: Readings,
-  pub readonly element: Element? = none,  // the one that it has switched on
+  pub readonly minimum: Minimum = 100,
+  pub readonly event: Event? = none,
+  pub readonly last_ending: Ending? = none,  // of the latest event, once it has ended
+  pub readonly element: Element? = none,     // the one that it has switched on
 }
 
 pub Controller is Bytes
 
 pub fn Controller.new(readings: Readings) -> Controller { Controller { readings } }
 
+pub fn Controller.is_paused(self) -> Bool { @event?.kind == :pause }
+
 // Takes the readings at the end of a step.
 pub fn Controller.step(edit self, readings: Readings) {
   @readings = readings
+  if @event is some(event) {
+    if event.steps_left > 1 {
+      @event = Event { ..event, steps_left: event.steps_left - 1 }
+    } else {
+      @end_event(:completed)
+    }
+  }
+
   @decide()
+}
+
+pub fn Controller.request(edit self, request: Request) -> Answer {
+  match request {
+    :start(kind, minutes) => {
+      if @obstacle_to(kind) is some(obstacle) { return :declined(obstacle) }
+      @event = Event { kind, steps_left: minutes * steps_per_minute }
+      @last_ending = none
+    }
+    :resume => @end_event(:resumed)
+  }
+
+  @decide()
+  :accepted
 }
 
 // Every method that changes something ends with this, so that the change takes effect at once.
 fn Controller.decide(edit self) {
-  @element = thermostat.choose(thermostat.normal_target, @readings, @element)
+  if @event is some(event) and @obstacle_to(event.kind) is some(obstacle) {
+    @end_event(:stopped(obstacle))
+  }
+
+  @element = if @target() is some(target) {
+    thermostat.choose(target, @readings, @element)
+  } else {
+    none
+  }
+}
+
+// Whatever would make it decline an event also ends one that's under way.
+fn Controller.obstacle_to(self, kind: EventKind) -> Obstacle? {
+  match kind {
+    :pause => if @is_short_of_water() { :low_water } else { none }
+  }
+}
+
+// The temperature to heat to, or none to let the tank cool.
+fn Controller.target(self) -> Temperature? {
+  if @is_paused() { none } else { thermostat.normal_target }
+}
+
+fn Controller.is_short_of_water(self) -> Bool { @readings.usable_ml() < @minimum * 1_000 }
+
+fn Controller.end_event(edit self, ending: Ending) {
+  if @event.take() is not none { @last_ending = ending }
 }

@@ -1,10 +1,15 @@
 // The whole appliance: the tank, its controller, and the wiring and plumbing between them.
 import bytes { Bytes }
 import ./controller { Controller }
+import ./requests { Answer, Request }
 import ./sensors
 import ./tank { Element, Flow, Tank }
 
 pub type Heater { pub readonly tank: Tank, pub readonly controller: Controller }
+  // **Pauses.** There's no pause while usable water is below the household's minimum.
+  claim if @controller.is_paused() {
+    @controller.readings.usable_ml() >= @controller.minimum * 1_000
+  }
 
 pub Heater is Bytes
 
@@ -27,6 +32,13 @@ pub fn Heater.step(edit self, demand: Flow) {
   if powered is some(element) { @tank.heat(element) }
 
   @controller.step(sensors.read(@tank))
+}
+
+// This is all that a remote caller can do to the heater.
+pub fn Heater.request(edit self, request: Request) -> Answer {
+  claim if result is :declined(_) { identical(self, old self) }
+
+  @controller.request(request)
 }
 
 // How much of `demand` the mixing valve takes from the tank. The rest is cold water.

@@ -25,3 +25,45 @@ test "a tank that was emptied recovers from the top down" {
   rest(edit heater, 90)
   expect usable_liters(heater) >= 260 and heater.powered() == none
 }
+
+test "a pause switches the element off at once, and lasts exactly as long as was asked" {
+  var heater = Heater()
+  shower(edit heater, 6)
+  expect heater.request(:start(:pause, 30)) == :accepted
+
+  heated = heater.tank.heated
+  rest(edit heater, 30)
+  expect heater.tank.heated == heated
+  expect heater.controller.last_ending == :completed and heater.powered() == :lower
+}
+
+test "a pause ends in the very step that takes the water below the minimum" {
+  var heater = Heater()
+  expect heater.request(:start(:pause, 120)) == :accepted
+  while usable_liters(heater) >= 100 {
+    expect heater.controller.is_paused() and heater.powered() == none
+    heater.step(1_500)
+  }
+
+  expect heater.controller.last_ending == :stopped(:low_water)
+  expect heater.powered() is not none
+}
+
+test "a pause is declined until the tank has recovered" {
+  var heater = Heater()
+  shower(edit heater, 40)
+  expect heater.request(:start(:pause, 1)) == :declined(:low_water)
+
+  while usable_liters(heater) < 100 { heater.step(0) }
+  expect heater.request(:start(:pause, 1)) == :accepted
+}
+
+test "resuming ends a pause, and does nothing when there's none" {
+  var heater = Heater()
+  expect heater.request(:resume) == :accepted and heater.controller.last_ending == none
+
+  shower(edit heater, 6)
+  expect heater.request(:start(:pause, 30)) == :accepted
+  expect heater.request(:resume) == :accepted
+  expect heater.controller.last_ending == :resumed and heater.powered() == :lower
+}

@@ -1,7 +1,8 @@
 // These tests run the real main on a simulated network, disk and clock.
 import sim
+import tasks
 import server/scenarios {
-  checkpoint, power_loss, send_sigterm, set_disk_fault, start, wait, write_bytes,
+  becomes_true, checkpoint, power_loss, send_sigterm, set_disk_fault, start, wait, write_bytes,
 }
 
 with scenarios
@@ -45,7 +46,9 @@ fn status(name: Str) -> Text {
 test "a new tank is hot from top to bottom" {
   with_server(() => {
     expect ask("LAYERS") == "OK" + " 55.0".repeat(12)
-    expect ask("STATUS") == "OK day=1 time=00:00 element=none usable_l=288 stored_wh=10047"
+    expect ask("STATUS")
+      == "OK day=1 time=00:00 element=none usable_l=288 minimum_l=100 stored_wh=10047"
+        + " event=none event_left_s=0 ended=none"
     expect ask("ENERGY") == "OK initial_j=36169200 heated_j=0 stored_j=36169200 used_j=0 lost_j=0"
   })
 }
@@ -108,5 +111,42 @@ test "time stands still while the disk is full, and the log says so once" {
     set_disk_fault(:ok)
     wait(10s)
     expect status("time") == "00:20"
+  })
+}
+
+test "a pause that was accepted at dawn ends during the morning's showers" {
+  with_server_at(3_600, () => {
+    wait(5s)
+    expect ask("PAUSE 1440") == "OK"
+    expect status("event") == "pause"
+    expect becomes_true(20s, () => status("ended") == "low_water")
+    expect status("event") == "none"
+  })
+}
+
+test "of callers that ask at once, one's request stands whole" {
+  with_server(() => {
+    for i in 0..3 { sign_in("caller-{i}") }
+    replies = simulate(only: [], () => tasks.map_index(3, i => send("caller-{i}", "PAUSE {i + 1}")))
+    expect replies.all(reply => reply == "OK")
+    expect status("event_left_s") is "60" | "120" | "180"
+  })
+}
+
+test "a request that can't be saved isn't carried out" {
+  with_server(() => {
+    set_disk_fault(:full)
+    expect ask("PAUSE 5") == "ERR try_later"
+    expect status("event") == "none"
+  })
+}
+
+// This runs many times, with a crash, a power cut or a disk fault at each write in turn.
+test "whatever fails, a request that was accepted is kept" {
+  with_server(() => {
+    sign_in("utility")
+    reply = simulate(() => send("utility", "PAUSE 5"))
+    if reply == "OK" { expect status("event") == "pause" }
+    if reply == "ERR try_later" { expect status("event") == "none" }
   })
 }

@@ -1,6 +1,7 @@
 // Parses the lines that remote callers send. README.md lists the commands.
+import ./requests { Minutes, Request }
 
-pub type Command = status | layers | energy
+pub type Command = status | layers | energy | request(Request)
 
 // The caller gets "ERR" and the case's name.
 pub type BadLine =
@@ -13,7 +14,15 @@ pub fn parse(line: [u8]) -> Command {
     ["STATUS"] => :status
     ["LAYERS"] => :layers
     ["ENERGY"] => :energy
-    ["STATUS" | "LAYERS" | "ENERGY", ..] => fail BadLine.arguments
+    ["PAUSE", minutes] => :request(:start(:pause, parse_minutes(minutes)))
+    ["RESUME"] => :request(:resume)
+    ["STATUS" | "LAYERS" | "ENERGY" | "PAUSE" | "RESUME", ..] => fail BadLine.arguments
     else => fail BadLine.unknown
   }
+}
+
+fn parse_number(word: Str) -> Int { word.parse_digits(10) else fail BadLine.arguments }
+
+fn parse_minutes(word: Str) -> Minutes {
+  Minutes.of(parse_number(word)) else fail BadLine.arguments
 }

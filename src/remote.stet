@@ -3,6 +3,7 @@ import net
 import server/auth_throttle
 import server/config
 import server/listener
+import server/rules
 import ./protocol { Command }
 import ./report
 import ./state { database }
@@ -55,6 +56,14 @@ fn respond(command: Command) -> Text {
     :status => "OK {report.status(database.state())}"
     :layers => "OK {report.layers(database.state().heater)}"
     :energy => "OK {report.energy(database.state().heater.tank)}"
+    :request(request) => {
+      answer = database.change(rules.no_caller(), (state, _) => state.request(request)) catch e {
+        Log.line("can't save a request: {e}")
+        return report.unsaved(e)
+      }
+
+      report.answer(answer)
+    }
   }
 }
 

@@ -1,19 +1,26 @@
 // Words what the heater tells its callers.
+import error
 import ./heater { Heater }
+import ./requests { Answer, Ending }
 import ./state { State }
-import ./tank { Tank, steps_per_day, steps_per_minute }
+import ./tank { Tank, step_seconds, steps_per_day, steps_per_minute }
 
 const joules_per_watt_hour = 3_600
 
 pub fn status(state: State) -> Text {
   heater = state.heater
-  readings = heater.controller.readings
+  controller = heater.controller
+  readings = controller.readings
   fields: List<Text> = [
     "day={state.steps / steps_per_day + 1}",
     "time={time_of_day(state.steps)}",
     "element={heater.powered()?.name else "none"}",
     "usable_l={readings.usable_ml() / 1_000}",
+    "minimum_l={controller.minimum}",
     "stored_wh={readings.stored_joules() / joules_per_watt_hour}",
+    "event={controller.event?.kind.name else "none"}",
+    "event_left_s={(controller.event?.steps_left else 0) * step_seconds}",
+    "ended={ending_name(controller.last_ending)}",
   ]
   fields.join(" ")
 }
@@ -27,6 +34,27 @@ pub fn layers(heater: Heater) -> Text {
 pub fn energy(water: Tank) -> Text {
   sources = "initial_j={tank.new_tank_joules} heated_j={water.heated}"
   "{sources} stored_j={water.layers.sum()} used_j={water.used} lost_j={water.lost}"
+}
+
+pub fn answer(given: Answer) -> Text {
+  match given {
+    :accepted => "OK"
+    :declined(obstacle) => "DECLINED {obstacle.name}"
+  }
+}
+
+// The reply to a command whose change failed to save.
+pub fn unsaved(failure: error.Error) -> Text {
+  if failure.had_no_effect() { "ERR try_later" } else { "ERR uncertain" }
+}
+
+fn ending_name(ending: Ending?) -> Text {
+  known = ending else return "none"
+  match known {
+    :completed => "completed"
+    :resumed => "resumed"
+    :stopped(obstacle) => obstacle.name
+  }
 }
 
 fn time_of_day(steps: Size) -> Text {

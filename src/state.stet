@@ -3,6 +3,7 @@ import server/saved_state
 import server/store
 import ./heater { Heater }
 import ./household
+import ./requests { Answer, Request }
 
 pub type State {
   pub readonly heater: Heater = Heater(),
@@ -25,3 +26,5 @@ pub fn State.advance(edit self, steps: Size) {
     @steps += 1
   }
 }
+
+pub fn State.request(edit self, request: Request) -> Answer { @heater.request(request) }

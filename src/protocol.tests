@@ -1,0 +1,12 @@
+expect parse("PAUSE 1") == :request(:start(:pause, 1))
+expect parse(" PAUSE  1440 ") == :request(:start(:pause, 1_440))
+expect parse("RESUME") == :request(:resume)
+
+test "a length of time has to be a whole number in range" {
+  minutes = each("", "0", "1441", "-5", "+5", "1.5", "5 5", "soon", "99999999999999999999")
+  expect parse("PAUSE {minutes}") fails :arguments
+}
+
+test "any bytes are parsed or rejected" (line: List<u8>) {
+  _ = parse(line) catch _ { return }
+}
