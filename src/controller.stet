@@ -70,12 +70,17 @@ fn Controller.decide(edit self) {
 fn Controller.obstacle_to(self, kind: EventKind) -> Obstacle? {
   match kind {
     :pause => if @is_short_of_water() { :low_water } else { none }
+    :preheat => none
   }
 }
 
 // The temperature to heat to, or none to let the tank cool.
 fn Controller.target(self) -> Temperature? {
-  if @is_paused() { none } else { thermostat.normal_target }
+  event = @event else return thermostat.normal_target
+  match event.kind {
+    :pause => none
+    :preheat => thermostat.preheat_target
+  }
 }
 
 fn Controller.is_short_of_water(self) -> Bool { @readings.usable_ml() < @minimum * 1_000 }

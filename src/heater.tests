@@ -67,3 +67,40 @@ test "resuming ends a pause, and does nothing when there's none" {
   expect heater.request(:resume) == :accepted
   expect heater.controller.last_ending == :resumed and heater.powered() == :lower
 }
+
+test "a preheat stores about 3 kilowatt-hours more, and stops at 70 degrees" {
+  var heater = Heater()
+  expect heater.request(:start(:preheat, 60)) == :accepted and heater.powered() == :upper
+
+  rest(edit heater, 59)
+  expect heater.powered() == none
+  expect heater.tank.heated / 3_600 is 3_000..=3_300
+  expect heater.controller.readings.temperatures[1..].all(temperature => 695 <= temperature <= 707)
+}
+
+fn minutes_of_shower_in_a_pause(edit heater: Heater) -> Int {
+  _ = heater.request(:start(:pause, 120))
+  var minutes = 0
+  while heater.controller.is_paused() {
+    shower(edit heater, 1)
+    minutes += 1
+  }
+
+  minutes
+}
+
+test "a pause after a preheat outlasts another shower" {
+  var plain = Heater(), preheated = Heater()
+  _ = preheated.request(:start(:preheat, 60))
+  rest(edit preheated, 45)
+  expect minutes_of_shower_in_a_pause(edit preheated)
+    >= minutes_of_shower_in_a_pause(edit plain) + 8
+}
+
+test "a pause that's declined leaves a preheat running" {
+  var heater = Heater()
+  shower(edit heater, 40)
+  expect heater.request(:start(:preheat, 60)) == :accepted
+  expect heater.request(:start(:pause, 60)) == :declined(:low_water)
+  expect heater.controller.event?.kind == :preheat
+}

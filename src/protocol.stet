@@ -15,8 +15,9 @@ pub fn parse(line: [u8]) -> Command {
     ["LAYERS"] => :layers
     ["ENERGY"] => :energy
     ["PAUSE", minutes] => :request(:start(:pause, parse_minutes(minutes)))
+    ["PREHEAT", minutes] => :request(:start(:preheat, parse_minutes(minutes)))
     ["RESUME"] => :request(:resume)
-    ["STATUS" | "LAYERS" | "ENERGY" | "PAUSE" | "RESUME", ..] => fail BadLine.arguments
+    ["STATUS" | "LAYERS" | "ENERGY" | "PAUSE" | "PREHEAT" | "RESUME", ..] => fail BadLine.arguments
     else => fail BadLine.unknown
   }
 }

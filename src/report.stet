@@ -4,6 +4,7 @@ import ./heater { Heater }
 import ./requests { Answer, Ending }
 import ./state { State }
 import ./tank { Tank, step_seconds, steps_per_day, steps_per_minute }
+import ./thermostat
 
 const joules_per_watt_hour = 3_600
 
@@ -18,6 +19,7 @@ pub fn status(state: State) -> Text {
     "usable_l={readings.usable_ml() / 1_000}",
     "minimum_l={controller.minimum}",
     "stored_wh={readings.stored_joules() / joules_per_watt_hour}",
+    "room_wh={readings.joules_to_reach(thermostat.preheat_target) / joules_per_watt_hour}",
     "event={controller.event?.kind.name else "none"}",
     "event_left_s={(controller.event?.steps_left else 0) * step_seconds}",
     "ended={ending_name(controller.last_ending)}",

@@ -3,7 +3,7 @@
 pub type Minutes = Int where 1 <= it <= 1_440
 
 // The utility asks for an event, which lasts for some minutes.
-pub type EventKind = pause
+pub type EventKind = pause | preheat
 
 pub type Request =
   | start(EventKind, Minutes)  // This replaces any event that's under way.

@@ -21,6 +21,12 @@ pub fn Readings.stored_joules(self) -> Int {
   @temperatures.sum(temperature => tank.heat_at(temperature))
 }
 
+// The heat that it would take to bring every layer that an element can reach up to `target`.
+pub fn Readings.joules_to_reach(self, target: Temperature) -> Int {
+  reachable = @temperatures[Element.lower.layer..]
+  reachable.sum(temperature => max(target - temperature, 0)) * tank.joules_per_tenth
+}
+
 // How much shower water the tank could supply, when its hot layers are mixed with cold water.
 pub fn Readings.usable_ml(self) -> Int { @temperatures.sum(temperature => shower_ml(temperature)) }
 

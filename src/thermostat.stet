@@ -3,6 +3,7 @@ import ./sensors { Readings }
 import ./tank { Element, Temperature }
 
 pub const normal_target = 550
+pub const preheat_target = 700  // The mixing valve keeps this from scalding anyone.
 
 // An element starts this far below the target, so that it doesn't keep switching on and off.
 const deadband = 50
