@@ -4,6 +4,7 @@ import ./requests { Answer, Ending, EventKind, Obstacle, Request }
 import ./sensors { Readings }
 import ./tank { Element, Temperature, steps_per_minute }
 import ./thermostat
+import ./vacation { Vacation }
 
 // In liters of shower water. The thermostat keeps more than the largest minimum in the tank, so
 // any minimum can be met.
@@ -16,7 +17,8 @@ pub type Controller {
   pub readonly minimum: Minimum = 100,
   pub readonly event: Event? = none,
   pub readonly last_ending: Ending? = none,  // of the latest event, once it has ended
-  pub readonly element: Element? = none,     // the one that it has switched on
+  pub readonly vacation: Vacation = Vacation(),
+  pub readonly element: Element? = none,  // the one that it has switched on
 }
 
 pub Controller is Bytes
@@ -28,6 +30,7 @@ pub fn Controller.is_paused(self) -> Bool { @event?.kind == :pause }
 // Takes the readings at the end of a step.
 pub fn Controller.step(edit self, readings: Readings) {
   @readings = readings
+  @vacation.step(is_drawing: readings.outflow > 0)
   if @event is some(event) {
     if event.steps_left > 1 {
       @event = Event { ..event, steps_left: event.steps_left - 1 }
@@ -47,6 +50,8 @@ pub fn Controller.request(edit self, request: Request) -> Answer {
       @last_ending = none
     }
     :resume => @end_event(:resumed)
+    :vacation(days) => @vacation.start(days)
+    :home => @vacation.end()
   }
 
   @decide()
@@ -70,12 +75,13 @@ fn Controller.decide(edit self) {
 fn Controller.obstacle_to(self, kind: EventKind) -> Obstacle? {
   match kind {
     :pause => if @is_short_of_water() { :low_water } else { none }
-    :preheat => none
+    :preheat => if @vacation.phase() is :off { none } else { :vacation }
   }
 }
 
 // The temperature to heat to, or none to let the tank cool.
 fn Controller.target(self) -> Temperature? {
+  if @vacation.phase() is :cooling { return none }
   event = @event else return thermostat.normal_target
   match event.kind {
     :pause => none

@@ -27,11 +27,12 @@ pub fn Heater.step(edit self, demand: Flow) {
   claim @tank.heated - old @tank.heated <= tank.element_joules
 
   powered = @powered()
-  @tank.draw(hot_share(demand, @tank))
+  outflow = hot_share(demand, @tank)
+  @tank.draw(outflow)
   @tank.cool()
   if powered is some(element) { @tank.heat(element) }
 
-  @controller.step(sensors.read(@tank))
+  @controller.step(sensors.read(@tank, outflow))
 }
 
 // This is all that a remote caller can do to the heater.

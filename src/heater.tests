@@ -1,4 +1,5 @@
 import ./helpers { rest, shower, usable_liters }
+import ./household
 
 test "the mixing valve takes two thirds of a shower from a tank at 55 degrees" {
   expect hot_share(1_500, Tank.new()) == 1_000
@@ -103,4 +104,50 @@ test "a pause that's declined leaves a preheat running" {
   expect heater.request(:start(:preheat, 60)) == :accepted
   expect heater.request(:start(:pause, 60)) == :declined(:low_water)
   expect heater.controller.event?.kind == :preheat
+}
+
+test "a vacation lets the tank cool, and has it hot again for the household's return" {
+  var heater = Heater()
+  expect heater.request(:vacation(5)) == :accepted
+  rest(edit heater, 24 * 60)
+
+  heated = heater.tank.heated
+  rest(edit heater, (4 * 24 - 6) * 60)
+  expect heater.tank.heated == heated and usable_liters(heater) == 0
+
+  rest(edit heater, 6 * 60)
+  expect heater.controller.vacation.phase() == :off and usable_liters(heater) >= 250
+}
+
+test "a vacation takes nothing from a household that's still at home" {
+  var plain = Heater(), on_vacation = Heater()
+  expect on_vacation.request(:vacation(30)) == :accepted
+  for step in 0..2 * tank.steps_per_day {
+    plain.step(household.demand(step))
+    on_vacation.step(household.demand(step))
+  }
+
+  expect on_vacation.tank == plain.tank
+}
+
+test "a tap or HOME starts the heating again at once" {
+  var heater = Heater()
+  _ = heater.request(:vacation(30))
+  rest(edit heater, 3 * 24 * 60)
+  expect heater.powered() == none
+
+  if each(true, false) { heater.step(500) } else { _ = heater.request(:home) }
+  expect heater.powered() == :upper
+}
+
+test "a vacation ends a preheat and declines the next, and outlasts a pause" {
+  var heater = Heater()
+  _ = heater.request(:start(:preheat, 60))
+  _ = heater.request(:vacation(2))
+  expect heater.controller.last_ending == :stopped(:vacation)
+  expect heater.request(:start(:preheat, 60)) == :declined(:vacation)
+
+  expect heater.request(:start(:pause, 60)) == :accepted
+  expect heater.request(:resume) == :accepted
+  expect heater.controller.vacation.phase() == :waiting
 }

@@ -48,7 +48,7 @@ test "a new tank is hot from top to bottom" {
     expect ask("LAYERS") == "OK" + " 55.0".repeat(12)
     expect ask("STATUS")
       == "OK day=1 time=00:00 element=none usable_l=288 minimum_l=100 stored_wh=10047"
-        + " room_wh=3069 event=none event_left_s=0 ended=none"
+        + " room_wh=3069 event=none event_left_s=0 ended=none vacation=off vacation_left_s=0"
     expect ask("ENERGY") == "OK initial_j=36169200 heated_j=0 stored_j=36169200 used_j=0 lost_j=0"
   })
 }

@@ -1,5 +1,5 @@
 // Parses the lines that remote callers send. README.md lists the commands.
-import ./requests { Minutes, Request }
+import ./requests { Days, Minutes, Request }
 
 pub type Command = status | layers | energy | request(Request)
 
@@ -17,7 +17,10 @@ pub fn parse(line: [u8]) -> Command {
     ["PAUSE", minutes] => :request(:start(:pause, parse_minutes(minutes)))
     ["PREHEAT", minutes] => :request(:start(:preheat, parse_minutes(minutes)))
     ["RESUME"] => :request(:resume)
-    ["STATUS" | "LAYERS" | "ENERGY" | "PAUSE" | "PREHEAT" | "RESUME", ..] => fail BadLine.arguments
+    ["VACATION", days] => :request(:vacation(parse_days(days)))
+    ["HOME"] => :request(:home)
+    ["STATUS" | "LAYERS" | "ENERGY" | "PAUSE" | "PREHEAT" | "RESUME" | "VACATION" | "HOME", ..] =>
+      fail BadLine.arguments
     else => fail BadLine.unknown
   }
 }
@@ -27,3 +30,5 @@ fn parse_number(word: Str) -> Int { word.parse_digits(10) else fail BadLine.argu
 fn parse_minutes(word: Str) -> Minutes {
   Minutes.of(parse_number(word)) else fail BadLine.arguments
 }
+
+fn parse_days(word: Str) -> Days { Days.of(parse_number(word)) else fail BadLine.arguments }

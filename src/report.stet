@@ -23,6 +23,8 @@ pub fn status(state: State) -> Text {
     "event={controller.event?.kind.name else "none"}",
     "event_left_s={(controller.event?.steps_left else 0) * step_seconds}",
     "ended={ending_name(controller.last_ending)}",
+    "vacation={controller.vacation.phase().name}",
+    "vacation_left_s={controller.vacation.steps_left * step_seconds}",
   ]
   fields.join(" ")
 }

@@ -1,6 +1,7 @@
 // What remote callers may ask of the heater, and how it answers.
 
 pub type Minutes = Int where 1 <= it <= 1_440
+pub type Days = Int where 1 <= it <= 365
 
 // The utility asks for an event, which lasts for some minutes.
 pub type EventKind = pause | preheat
@@ -8,10 +9,13 @@ pub type EventKind = pause | preheat
 pub type Request =
   | start(EventKind, Minutes)  // This replaces any event that's under way.
   | resume                     // Ends the event.
+  | vacation(Days)             // This replaces any vacation that's under way.
+  | home                       // Ends the vacation.
 
 // Why an event is declined, or is ended early.
 pub type Obstacle =
   | low_water  // There's less usable water than the household's minimum.
+  | vacation   // Heat that's stored for an empty house would be wasted.
 
 pub type Answer = accepted | declined(Obstacle)
 

@@ -1,17 +1,18 @@
 // What the heater's sensors measure, and what can be worked out from that alone. There's a
-// thermometer on each layer, which reads in tenths of a degree.
+// thermometer on each layer, which reads in tenths of a degree, and a meter on the hot outlet.
 import arrays
-import ./tank { Element, Tank, Temperature, layer_count, layer_ml }
+import ./tank { Element, Flow, Tank, Temperature, layer_count, layer_ml }
 
 // Water is usable if it's hot enough for a shower.
 pub const shower_temperature = 400
 
 pub data Readings {
   temperatures: [Temperature; layer_count],  // from the bottom up
+  outflow: Flow,                             // in the latest step
 }
 
-pub fn read(water: Tank) -> Readings {
-  Readings { temperatures: arrays.map(water.layers, heat => tank.temperature_of(heat)) }
+pub fn read(water: Tank, outflow: Flow = 0) -> Readings {
+  Readings { temperatures: arrays.map(water.layers, heat => tank.temperature_of(heat)), outflow }
 }
 
 pub fn Readings.at(self, element: Element) -> Temperature { @temperatures[element.layer] }
