@@ -58,6 +58,11 @@ pub fn Controller.request(edit self, request: Request) -> Answer {
   :accepted
 }
 
+pub fn Controller.set_minimum(edit self, minimum: Minimum) {
+  @minimum = minimum
+  @decide()
+}
+
 // Every method that changes something ends with this, so that the change takes effect at once.
 fn Controller.decide(edit self) {
   if @event is some(event) and @obstacle_to(event.kind) is some(obstacle) {

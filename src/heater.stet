@@ -1,6 +1,6 @@
 // The whole appliance: the tank, its controller, and the wiring and plumbing between them.
 import bytes { Bytes }
-import ./controller { Controller }
+import ./controller { Controller, Minimum }
 import ./requests { Answer, Request }
 import ./sensors
 import ./tank { Element, Flow, Tank }
@@ -35,6 +35,12 @@ pub fn Heater.step(edit self, demand: Flow) {
   @controller.step(sensors.read(@tank, outflow))
 }
 
+// How much of `demand` the mixing valve takes from the tank. The rest is cold water.
+fn hot_share(demand: Flow, water: Tank) -> Flow {
+  wanted = tank.heat_at(sensors.shower_temperature)
+  if water.hottest() <= wanted { demand } else { demand * wanted / water.hottest() }
+}
+
 // This is all that a remote caller can do to the heater.
 pub fn Heater.request(edit self, request: Request) -> Answer {
   claim if result is :declined(_) { identical(self, old self) }
@@ -42,8 +48,6 @@ pub fn Heater.request(edit self, request: Request) -> Answer {
   @controller.request(request)
 }
 
-// How much of `demand` the mixing valve takes from the tank. The rest is cold water.
-fn hot_share(demand: Flow, water: Tank) -> Flow {
-  wanted = tank.heat_at(sensors.shower_temperature)
-  if water.hottest() <= wanted { demand } else { demand * wanted / water.hottest() }
-}
+// ## What can only be done at the heater
+
+pub fn Heater.set_minimum(edit self, minimum: Minimum) { @controller.set_minimum(minimum) }

@@ -1,4 +1,5 @@
 // A made-up family of four. They have habits, but no two of their days are quite the same.
+import bytes { Bytes }
 import random
 import ./tank { Flow, steps_per_day, steps_per_minute }
 
@@ -19,7 +20,30 @@ table Habit     | hour: Int | minute: Int | minutes: Int | flow: Int | percent: 
   bedtime       | 22        | 30          | 2            | 3         | 100
 }
 
-// What the taps ask for in this step, counting from midnight on the first day.
+pub type TapLiters = Int where 0 <= it <= 1_000
+
+const tap_flow = 12 * 1_000 / steps_per_minute
+
+pub type Household {
+  pub is_away: Bool = false,
+  tap_ml: Size = 0,  // what's still to come from a tap that was opened by hand
+}
+
+pub Household is Bytes
+
+pub fn Household.new() -> Household { Household {} }
+
+// Runs a tap, beside the habits, until it has given this much. Zero closes it.
+pub fn Household.open_tap(edit self, liters: TapLiters) { @tap_ml = liters * 1_000 }
+
+// Returns what the taps ask for in this step, counting from midnight on the first day.
+pub fn Household.draw(edit self, step: Size) -> Flow {
+  from_tap = min(@tap_ml, tap_flow)
+  @tap_ml -= from_tap
+  if @is_away { from_tap } else { from_tap + demand(step) }
+}
+
+// What the habits alone ask for.
 pub fn demand(step: Size) -> Flow {
   var rng = random.new(step / steps_per_day), liters_per_minute = 0
   minute = (step % steps_per_day) / steps_per_minute

@@ -14,6 +14,13 @@ test "nobody draws water in the small hours" (day: u16, minute: u8) {
   expect demand(Int(day) * steps_per_day + Int(minute) * steps_per_minute) == 0
 }
 
-test "every habit at once is a flow that the tank can take" {
-  expect Habit.all.sum(habit => habit.flow) * 1_000 / steps_per_minute <= tank.layer_ml
+test "every habit and the tap at once are a flow that the tank can take" {
+  expect Habit.all.sum(habit => habit.flow) * 1_000 / steps_per_minute + tap_flow <= tank.layer_ml
+}
+
+test "a tap gives exactly what it was opened for" {
+  var family = Household()
+  family.open_tap(5)
+  expect [family.draw(0), family.draw(1), family.draw(2), family.draw(3)]
+    == [2_000, 2_000, 1_000, 0]
 }

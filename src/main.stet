@@ -8,23 +8,50 @@ import server/config
 import server/listener
 import server/saved_state
 import ./pace
+import ./panel
 import ./remote
 import ./state { database }
 
-data Options is cli.Cli {
+type Command =
+  | serve(ServeOptions)                     // run the heater, for the callers in TOKENS
+  | panel(words: List<Text>, PanelOptions)  // use the front panel of a running heater
+
+Command is cli.Cli
+
+data ServeOptions {
   listen: net.Address,    // where remote callers connect
   data: cli.File?,        // the folder that the heater is saved in (data by default)
+  socket: cli.File?,      // the panel's Unix socket (panel.sock by default)
   speed: pace.Speed = 1,  // simulated seconds per real second, from 0 to 3600
 }
 
-fn main() {
+data PanelOptions {
+  socket: cli.File?,  // the panel's Unix socket (panel.sock by default)
+}
+
+fn main() -> u8 {
   system.private_file_modes()  // so that this machine's other users can't read what it saves
-  options = cli.read<Options>("heater")
-  tokens = config.tokens_from_env("TOKENS")
-  data: Path = options.data?.path() else "data"
-  with saved_state.Store = database.open_in(data, saved_state.Options {}) {
-    database.upkeep().run(() => serve_callers(options.listen, tokens, options.speed))
+  match cli.read<Command>("heater") {
+    :serve(options) => serve(options)
+    :panel(words, options) => use_panel(words, options)
   }
+}
+
+fn serve(options: ServeOptions) -> u8 {
+  tokens = config.tokens_from_env("TOKENS")
+  folder: Path = options.data?.path() else "data"
+  with saved_state.Store = database.open_in(folder, saved_state.Options {}) {
+    // The panel opens first, so that it's ready by the time that the server says it's listening.
+    socket = net.listen_at(panel_path(options.socket))
+    _ = database.upkeep().run(
+      () => tasks.all(
+        () => serve_callers(options.listen, tokens, options.speed),
+        () => serve_panel(socket),
+      )
+    )
+  }
+
+  0
 }
 
 fn serve_callers(address: net.Address, tokens: config.Tokens, speed: pace.Speed) {
@@ -39,3 +66,23 @@ fn serve_callers(address: net.Address, tokens: config.Tokens, speed: pace.Speed)
   )
   if not has_listened { tasks.quit(1) }
 }
+
+fn serve_panel(socket: net.Conn) {
+  listener.serve_on(
+    socket,
+    panel.options,
+    () => Net.accept(socket),
+    connection => panel.handle_connection(edit connection),
+    remote.send_goodbye,
+  )
+}
+
+// Prints the panel's reply. The exit code is 0 only if that's OK.
+fn use_panel(words: [Text], options: PanelOptions) -> u8 {
+  socket = net.connect_at(panel_path(options.socket))
+  reply = panel.ask(socket, words.join(" "))
+  Console.print(reply)
+  if reply.starts_with("OK") { 0 } else { 1 }
+}
+
+fn panel_path(option: cli.File?) -> Path { option?.path() else "panel.sock" }

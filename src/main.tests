@@ -12,7 +12,14 @@ const token = "0123456789abcdef0123456789abcdef"
 fn with_server_at(speed: Int, scenario: fn()) {
   scenarios.run(
     main,
-    settings: ["TOKENS=utility:{token}", "--listen", "127.0.0.1:8090", "--speed", "{speed}"],
+    settings: [
+      "TOKENS=utility:{token}",
+      "serve",
+      "--listen",
+      "127.0.0.1:8090",
+      "--speed",
+      "{speed}",
+    ],
     scenario,
   )
 }
@@ -35,6 +42,9 @@ fn ask(line: Str) -> Text {
   scenarios.close("caller")
   reply
 }
+
+// Runs the program's own `panel` command, beside the server.
+fn at_panel(words: Str) -> Text { scenarios.run_command("panel {words}").stdout.trim_end() }
 
 // Returns one field of the heater's status.
 fn status(name: Str) -> Text {
@@ -148,5 +158,36 @@ test "whatever fails, a request that was accepted is kept" {
     reply = simulate(() => send("utility", "PAUSE 5"))
     if reply == "OK" { expect status("event") == "pause" }
     if reply == "ERR try_later" { expect status("event") == "none" }
+  })
+}
+
+test "the panel changes the heater that callers see, and its exit code says whether it did" {
+  with_server(() => {
+    expect at_panel("MINIMUM 150").contains(" minimum_l=150 ")
+    expect at_panel("ADVANCE 75").starts_with("OK day=1 time=01:15 ")
+    expect status("minimum_l") == "150" and status("time") == "01:15"
+
+    expect at_panel("MINIMUM 999") == "ERR arguments"
+    expect scenarios.run_command("panel MINIMUM 999").exit_code == 1
+    expect scenarios.run_command("panel STATUS").exit_code == 0
+  })
+}
+
+test "a remote caller can't use the panel's commands" {
+  with_server(() => {
+    expect ask(each("MINIMUM 0", "TAP 5", "AWAY", "ADVANCE 5")) == "ERR unknown"
+  })
+}
+
+test "a pause that races with a long bath never outlives the minimum" {
+  with_server(() => {
+    expect at_panel("TAP 300").starts_with("OK")
+    sign_in("utility")
+    (reply, _) = simulate(
+      only: [],
+      () => tasks.all(() => send("utility", "PAUSE 600"), () => at_panel("ADVANCE 25")),
+    )
+    expect (reply, status("ended")) is ("OK", "low_water") | ("DECLINED low_water", "none")
+    expect status("event") == "none"
   })
 }

@@ -1,6 +1,8 @@
 // Parses the lines that remote callers send. README.md lists the commands.
 import ./requests { Days, Minutes, Request }
 
+pub const max_line_size = 1_024
+
 pub type Command = status | layers | energy | request(Request)
 
 // The caller gets "ERR" and the case's name.
@@ -25,7 +27,7 @@ pub fn parse(line: [u8]) -> Command {
   }
 }
 
-fn parse_number(word: Str) -> Int { word.parse_digits(10) else fail BadLine.arguments }
+pub fn parse_number(word: Str) -> Int { word.parse_digits(10) else fail BadLine.arguments }
 
 fn parse_minutes(word: Str) -> Minutes {
   Minutes.of(parse_number(word)) else fail BadLine.arguments

@@ -4,11 +4,9 @@ import server/auth_throttle
 import server/config
 import server/listener
 import server/rules
-import ./protocol { Command }
+import ./protocol { Command, max_line_size }
 import ./report
 import ./state { database }
-
-const max_line_size = 1_024
 
 pub const options: listener.Options = listener.Options {
   idle_timeout: 5m,
@@ -57,7 +55,10 @@ fn respond(command: Command) -> Text {
     :layers => "OK {report.layers(database.state().heater)}"
     :energy => "OK {report.energy(database.state().heater.tank)}"
     :request(request) => {
-      answer = database.change(rules.no_caller(), (state, _) => state.request(request)) catch e {
+      answer = database.change(
+        rules.no_caller(),
+        (state, _) => state.heater.request(request),
+      ) catch e {
         Log.line("can't save a request: {e}")
         return report.unsaved(e)
       }

@@ -2,11 +2,11 @@
 import server/saved_state
 import server/store
 import ./heater { Heater }
-import ./household
-import ./requests { Answer, Request }
+import ./household { Household }
 
 pub type State {
-  pub readonly heater: Heater = Heater(),
+  pub heater: Heater = Heater(),
+  pub household: Household = Household(),
   pub readonly steps: Size = 0,  // since midnight on the first day
 }
 
@@ -22,9 +22,7 @@ pub fn State.new() -> State { State {} }
 
 pub fn State.advance(edit self, steps: Size) {
   for _ in 0..steps {
-    @heater.step(household.demand(@steps))
+    @heater.step(@household.draw(@steps))
     @steps += 1
   }
 }
-
-pub fn State.request(edit self, request: Request) -> Answer { @heater.request(request) }

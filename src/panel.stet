@@ -1,0 +1,82 @@
+// The heater's front panel, for someone who's standing beside it. It's a Unix socket, so it can't
+// be reached over the network. It also has the controls of the simulation.
+import net
+import sockets { Sockets }
+import unix
+import server/listener
+import server/rules
+import ./controller { Minimum }
+import ./household { TapLiters }
+import ./protocol { BadLine, max_line_size, parse_number }
+import ./report
+import ./state { State, database }
+import ./tank { steps_per_minute }
+
+type MinutesAhead = Int where 0 <= it <= 7 * 24 * 60
+
+type Action =
+  | status
+  | set_minimum(Minimum)
+  | open_tap(TapLiters)
+  | set_away(Bool)
+  | advance(MinutesAhead)
+
+fn parse(line: [u8]) -> Action {
+  text = line.utf8() else fail BadLine.unknown
+  match text.words().list() {
+    ["STATUS"] => :status
+    ["MINIMUM", liters] =>
+      :set_minimum(Minimum.of(parse_number(liters)) else fail BadLine.arguments)
+    ["TAP", liters] => :open_tap(TapLiters.of(parse_number(liters)) else fail BadLine.arguments)
+    ["AWAY"] => :set_away(true)
+    ["BACK"] => :set_away(false)
+    ["ADVANCE", minutes] =>
+      :advance(MinutesAhead.of(parse_number(minutes)) else fail BadLine.arguments)
+    ["STATUS" | "MINIMUM" | "TAP" | "AWAY" | "BACK" | "ADVANCE", ..] => fail BadLine.arguments
+    else => fail BadLine.unknown
+  }
+}
+
+// Returns the reply, which shows the status after the action.
+fn run(edit state: State, action: Action) -> Text {
+  match action {
+    :status => {}
+    :set_minimum(minimum) => state.heater.set_minimum(minimum)
+    :open_tap(liters) => state.household.open_tap(liters)
+    :set_away(is_away) => state.household.is_away = is_away
+    :advance(minutes) => state.advance(minutes * steps_per_minute)
+  }
+
+  "OK {report.status(state)}"
+}
+
+fn respond(line: [u8]) -> Text {
+  action = parse(line) catch e { return "ERR {e.name}" }
+  database.change(rules.no_caller(), (state, _) => run(edit state, action)) catch e {
+    Log.line("can't save an action at the panel: {e}")
+    report.unsaved(e)
+  }
+}
+
+pub const options: listener.Options = listener.Options { max_connections: 16, shutdown_timeout: 4s }
+
+// A connection carries one line and its reply.
+pub fn handle_connection(edit connection: listener.Connection) {
+  if not is_own_user(connection.socket) { return connection.send("ERR auth\n") }
+
+  connection.mark_idle()
+  line = connection.read_line(max_line_size)
+  connection.send("{respond(line)}\n")
+}
+
+// The socket file's mode follows the umask, so that can't be relied on to keep others out.
+fn is_own_user(socket: net.Conn) -> Bool {
+  Sockets.peer_credentials(socket) is :known(peer) and peer.user == Process.user()
+}
+
+// The other end of the socket: sends a line to the running server, and returns its reply.
+pub fn ask(socket: net.Conn, line: Str) -> Text {
+  var connection = listener.wrap_outgoing(socket.id(), 30s)
+  connection.send("{line}\n")
+  connection.read_line(max_line_size).utf8_lossy()
+}

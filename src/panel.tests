@@ -1,0 +1,26 @@
+fn press(edit state: State, line: Str) -> Text { run(edit state, parse(line)) }
+
+test "raising the minimum above what's left ends a pause at once" {
+  var state = State()
+  _ = state.heater.request(:start(:pause, 600))
+  _ = press(edit state, "TAP 100")
+  expect press(edit state, "ADVANCE 10").contains(" event=pause ")
+  expect press(edit state, "MINIMUM 200").contains(" event=none event_left_s=0 ended=low_water ")
+}
+
+test "a household that's away draws nothing, until it's back" {
+  var state = State()
+  _ = press(edit state, "AWAY")
+  expect press(edit state, "ADVANCE 1440").starts_with("OK day=2 time=00:00 ")
+  expect state.heater.tank.used == 0
+
+  _ = press(edit state, "BACK")
+  _ = press(edit state, "ADVANCE 480")
+  expect state.heater.tank.used > 0
+}
+
+test "numbers out of range are rejected" {
+  expect parse(
+    each("MINIMUM 201", "MINIMUM -1", "TAP 1001", "ADVANCE 10081", "TAP")
+  ) fails :arguments
+}
