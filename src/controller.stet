@@ -63,6 +63,11 @@ pub fn Controller.set_minimum(edit self, minimum: Minimum) {
   @decide()
 }
 
+pub fn Controller.notice_reset(edit self) {
+  @readings.is_tripped = false
+  @decide()
+}
+
 // Every method that changes something ends with this, so that the change takes effect at once.
 fn Controller.decide(edit self) {
   if @event is some(event) and @obstacle_to(event.kind) is some(obstacle) {
@@ -78,6 +83,7 @@ fn Controller.decide(edit self) {
 
 // Whatever would make it decline an event also ends one that's under way.
 fn Controller.obstacle_to(self, kind: EventKind) -> Obstacle? {
+  if @readings.is_tripped { return :tripped }
   match kind {
     :pause => if @is_short_of_water() { :low_water } else { none }
     :preheat => if @vacation.phase() is :off { none } else { :vacation }
@@ -86,7 +92,7 @@ fn Controller.obstacle_to(self, kind: EventKind) -> Obstacle? {
 
 // The temperature to heat to, or none to let the tank cool.
 fn Controller.target(self) -> Temperature? {
-  if @vacation.phase() is :cooling { return none }
+  if @readings.is_tripped or @vacation.phase() is :cooling { return none }
   event = @event else return thermostat.normal_target
   match event.kind {
     :pause => none

@@ -1,11 +1,29 @@
 // The whole appliance: the tank, its controller, and the wiring and plumbing between them.
 import bytes { Bytes }
 import ./controller { Controller, Minimum }
+import ./faults { Fault, burnout_of }
 import ./requests { Answer, Request }
 import ./sensors
 import ./tank { Element, Flow, Tank }
 
-pub type Heater { pub readonly tank: Tank, pub readonly controller: Controller }
+const trip_temperature = 850
+const reset_temperature = 750  // The reset button does nothing until the tank is cooler than this.
+
+const leak_flow = 20  // That's 7.2 liters an hour.
+
+pub type Heater {
+  pub readonly tank: Tank,
+  pub readonly controller: Controller,
+  pub readonly faults: Set<Fault> = Set(),  // what's really broken, which the controller can't see
+
+  // The overheating cutoff. It's wired ahead of the relays, so it works even if one is stuck.
+  pub readonly is_tripped: Bool = false,
+}
+  // **Trips.** Only the button on the heater clears a trip.
+  claim every method except [press_reset] {
+    if old @is_tripped { @is_tripped }
+  }
+
   // **Pauses.** There's no pause while usable water is below the household's minimum.
   claim if @controller.is_paused() {
     @controller.readings.usable_ml() >= @controller.minimum * 1_000
@@ -19,7 +37,14 @@ pub fn Heater.new() -> Heater {
 }
 
 // The element that has power. One changeover relay feeds both, so there's no state for two.
-pub fn Heater.powered(self) -> Element? { @controller.element }
+pub fn Heater.powered(self) -> Element? {
+  if @is_tripped { return none }
+  if @controller.element is none and @faults.has(:stuck_relay) {
+    :lower
+  } else {
+    @controller.element
+  }
+}
 
 // Runs for one step, in which the taps ask for `demand` of water at shower temperature.
 pub fn Heater.step(edit self, demand: Flow) {
@@ -29,10 +54,12 @@ pub fn Heater.step(edit self, demand: Flow) {
   powered = @powered()
   outflow = hot_share(demand, @tank)
   @tank.draw(outflow)
+  if @faults.has(:leak) { @tank.leak(leak_flow) }
   @tank.cool()
-  if powered is some(element) { @tank.heat(element) }
+  if powered is some(element) and not @faults.has(burnout_of(element)) { @tank.heat(element) }
+  if @tank.hottest() >= tank.heat_at(trip_temperature) { @is_tripped = true }
 
-  @controller.step(sensors.read(@tank, outflow))
+  @controller.step(sensors.read(@tank, outflow, @is_tripped))
 }
 
 // How much of `demand` the mixing valve takes from the tank. The rest is cold water.
@@ -51,3 +78,16 @@ pub fn Heater.request(edit self, request: Request) -> Answer {
 // ## What can only be done at the heater
 
 pub fn Heater.set_minimum(edit self, minimum: Minimum) { @controller.set_minimum(minimum) }
+
+// Returns false if the tank is still too hot for the cutoff to close.
+pub fn Heater.press_reset(edit self) -> Bool {
+  if @is_tripped and @tank.hottest() >= tank.heat_at(reset_temperature) { return false }
+  @is_tripped = false
+  @controller.notice_reset()
+  true
+}
+
+pub fn Heater.damage(edit self, fault: Fault) { @faults.add(fault) }
+
+// Mends every fault. A trip still needs the button.
+pub fn Heater.repair(edit self) { @faults = Set() }

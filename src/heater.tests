@@ -151,3 +151,25 @@ test "a vacation ends a preheat and declines the next, and outlasts a pause" {
   expect heater.request(:resume) == :accepted
   expect heater.controller.vacation.phase() == :waiting
 }
+
+test "a stuck relay heats the tank to 85 degrees, and then the cutoff takes its power away" {
+  var heater = Heater()
+  heater.damage(:stuck_relay)
+  while not heater.is_tripped { heater.step(0) }
+  expect tank.temperature_of(heater.tank.hottest()) is 850..=856
+
+  heated = heater.tank.heated
+  shower(edit heater, 120)
+  expect usable_liters(heater) == 0 and heater.tank.heated == heated
+}
+
+test "a heater that's reset without being mended trips again" {
+  var heater = Heater()
+  heater.damage(:stuck_relay)
+  rest(edit heater, 180)
+  shower(edit heater, 90)
+  expect heater.press_reset() and not heater.is_tripped
+
+  rest(edit heater, 300)
+  expect heater.is_tripped
+}

@@ -59,6 +59,7 @@ test "a new tank is hot from top to bottom" {
     expect ask("STATUS")
       == "OK day=1 time=00:00 element=none usable_l=288 minimum_l=100 stored_wh=10047"
         + " room_wh=3069 event=none event_left_s=0 ended=none vacation=off vacation_left_s=0"
+        + " tripped=no"
     expect ask("ENERGY") == "OK initial_j=36169200 heated_j=0 stored_j=36169200 used_j=0 lost_j=0"
   })
 }
@@ -175,7 +176,8 @@ test "the panel changes the heater that callers see, and its exit code says whet
 
 test "a remote caller can't use the panel's commands" {
   with_server(() => {
-    expect ask(each("MINIMUM 0", "TAP 5", "AWAY", "ADVANCE 5")) == "ERR unknown"
+    expect ask(each("RESET", "REPAIR", "BREAK leak", "MINIMUM 0", "TAP 5", "AWAY", "ADVANCE 5"))
+      == "ERR unknown"
   })
 }
 
@@ -189,5 +191,39 @@ test "a pause that races with a long bath never outlives the minimum" {
     )
     expect (reply, status("ended")) is ("OK", "low_water") | ("DECLINED low_water", "none")
     expect status("event") == "none"
+  })
+}
+
+// Leaves the heater tripped, but mended and cool, so that only the button stands in the way.
+fn overheat() {
+  for words in ["BREAK stuck_relay", "ADVANCE 180", "REPAIR", "TAP 600", "ADVANCE 60"] {
+    expect at_panel(words).starts_with("OK")
+  }
+
+  expect status("tripped") == "yes"
+}
+
+test "no remote command, restart or power cut clears a trip, and the button does" {
+  with_server(() => {
+    overheat()
+    expect ask("RESET") == "ERR unknown"
+    expect ask("PAUSE 5") == "DECLINED tripped" and ask("PREHEAT 5") == "DECLINED tripped"
+    for line in ["RESUME", "VACATION 1", "HOME"] { expect ask(line) == "OK" }
+
+    if each(true, false) { power_loss() } else { send_sigterm() }
+    start([])
+    expect status("tripped") == "yes" and status("element") == "none"
+
+    expect at_panel("RESET").starts_with("OK")
+    expect status("tripped") == "no" and status("element") == "upper"
+  })
+}
+
+test "whatever fails during a remote request, the heater stays tripped" {
+  with_server(() => {
+    overheat()
+    sign_in("utility")
+    _ = simulate(() => send("utility", "VACATION 1"))
+    expect status("tripped") == "yes"
   })
 }

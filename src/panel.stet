@@ -6,6 +6,7 @@ import unix
 import server/listener
 import server/rules
 import ./controller { Minimum }
+import ./faults { Fault }
 import ./household { TapLiters }
 import ./protocol { BadLine, max_line_size, parse_number }
 import ./report
@@ -17,6 +18,9 @@ type MinutesAhead = Int where 0 <= it <= 7 * 24 * 60
 type Action =
   | status
   | set_minimum(Minimum)
+  | reset
+  | damage(Fault)
+  | repair
   | open_tap(TapLiters)
   | set_away(Bool)
   | advance(MinutesAhead)
@@ -27,12 +31,18 @@ fn parse(line: [u8]) -> Action {
     ["STATUS"] => :status
     ["MINIMUM", liters] =>
       :set_minimum(Minimum.of(parse_number(liters)) else fail BadLine.arguments)
+    ["RESET"] => :reset
+    ["BREAK", name] => :damage(Fault.from_name(name) else fail BadLine.arguments)
+    ["REPAIR"] => :repair
     ["TAP", liters] => :open_tap(TapLiters.of(parse_number(liters)) else fail BadLine.arguments)
     ["AWAY"] => :set_away(true)
     ["BACK"] => :set_away(false)
     ["ADVANCE", minutes] =>
       :advance(MinutesAhead.of(parse_number(minutes)) else fail BadLine.arguments)
-    ["STATUS" | "MINIMUM" | "TAP" | "AWAY" | "BACK" | "ADVANCE", ..] => fail BadLine.arguments
+    [
+      "STATUS" | "MINIMUM" | "RESET" | "BREAK" | "REPAIR" | "TAP" | "AWAY" | "BACK" | "ADVANCE",
+      ..,
+    ] => fail BadLine.arguments
     else => fail BadLine.unknown
   }
 }
@@ -42,6 +52,9 @@ fn run(edit state: State, action: Action) -> Text {
   match action {
     :status => {}
     :set_minimum(minimum) => state.heater.set_minimum(minimum)
+    :reset => if not state.heater.press_reset() { return "DECLINED too_hot" }
+    :damage(fault) => state.heater.damage(fault)
+    :repair => state.heater.repair()
     :open_tap(liters) => state.household.open_tap(liters)
     :set_away(is_away) => state.household.is_away = is_away
     :advance(minutes) => state.advance(minutes * steps_per_minute)

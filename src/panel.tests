@@ -24,3 +24,13 @@ test "numbers out of range are rejected" {
     each("MINIMUM 201", "MINIMUM -1", "TAP 1001", "ADVANCE 10081", "TAP")
   ) fails :arguments
 }
+
+test "the reset button does nothing while the tank is still too hot" {
+  var state = State()
+  _ = press(edit state, "BREAK stuck_relay")
+  expect press(edit state, "ADVANCE 180").contains(" tripped=yes")
+  expect press(edit state, "RESET") == "DECLINED too_hot"
+  expect state.heater.is_tripped
+}
+
+expect parse("BREAK window") fails :arguments

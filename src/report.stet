@@ -25,6 +25,7 @@ pub fn status(state: State) -> Text {
     "ended={ending_name(controller.last_ending)}",
     "vacation={controller.vacation.phase().name}",
     "vacation_left_s={controller.vacation.steps_left * step_seconds}",
+    "tripped={if heater.is_tripped { "yes" } else { "no" }}",
   ]
   fields.join(" ")
 }

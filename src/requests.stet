@@ -14,6 +14,7 @@ pub type Request =
 
 // Why an event is declined, or is ended early.
 pub type Obstacle =
+  | tripped    // The overheating cutoff has tripped.
   | low_water  // There's less usable water than the household's minimum.
   | vacation   // Heat that's stored for an empty house would be wasted.
 

@@ -9,10 +9,15 @@ pub const shower_temperature = 400
 pub data Readings {
   temperatures: [Temperature; layer_count],  // from the bottom up
   outflow: Flow,                             // in the latest step
+  is_tripped: Bool,                          // whether the overheating cutoff is open
 }
 
-pub fn read(water: Tank, outflow: Flow = 0) -> Readings {
-  Readings { temperatures: arrays.map(water.layers, heat => tank.temperature_of(heat)), outflow }
+pub fn read(water: Tank, outflow: Flow = 0, is_tripped: Bool = false) -> Readings {
+  Readings {
+    temperatures: arrays.map(water.layers, heat => tank.temperature_of(heat)),
+    outflow,
+    is_tripped,
+  }
 }
 
 pub fn Readings.at(self, element: Element) -> Temperature { @temperatures[element.layer] }
