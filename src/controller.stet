@@ -1,5 +1,6 @@
 // The heater's decisions. It knows the tank only through the sensors.
 import bytes { Bytes }
+import ./diagnosis { Diagnosis }
 import ./requests { Answer, Ending, EventKind, Obstacle, Request }
 import ./sensors { Readings }
 import ./tank { Element, Temperature, steps_per_minute }
@@ -18,6 +19,7 @@ pub type Controller {
   pub readonly event: Event? = none,
   pub readonly last_ending: Ending? = none,  // of the latest event, once it has ended
   pub readonly vacation: Vacation = Vacation(),
+  pub readonly diagnosis: Diagnosis = Diagnosis(),
   pub readonly element: Element? = none,  // the one that it has switched on
 }
 
@@ -29,6 +31,7 @@ pub fn Controller.is_paused(self) -> Bool { @event?.kind == :pause }
 
 // Takes the readings at the end of a step.
 pub fn Controller.step(edit self, readings: Readings) {
+  @diagnosis.step(@readings, readings, @element)
   @readings = readings
   @vacation.step(is_drawing: readings.outflow > 0)
   if @event is some(event) {
@@ -68,6 +71,11 @@ pub fn Controller.notice_reset(edit self) {
   @decide()
 }
 
+pub fn Controller.clear_alarms(edit self) {
+  @diagnosis = Diagnosis()
+  @decide()
+}
+
 // Every method that changes something ends with this, so that the change takes effect at once.
 fn Controller.decide(edit self) {
   if @event is some(event) and @obstacle_to(event.kind) is some(obstacle) {
@@ -75,7 +83,7 @@ fn Controller.decide(edit self) {
   }
 
   @element = if @target() is some(target) {
-    thermostat.choose(target, @readings, @element)
+    thermostat.choose(target, @readings, @element, @diagnosis.alarms)
   } else {
     none
   }
@@ -84,6 +92,7 @@ fn Controller.decide(edit self) {
 // Whatever would make it decline an event also ends one that's under way.
 fn Controller.obstacle_to(self, kind: EventKind) -> Obstacle? {
   if @readings.is_tripped { return :tripped }
+  if not @diagnosis.alarms.is_empty() { return :fault }
   match kind {
     :pause => if @is_short_of_water() { :low_water } else { none }
     :preheat => if @vacation.phase() is :off { none } else { :vacation }

@@ -4,12 +4,16 @@ import ./controller { Controller, Minimum }
 import ./faults { Fault, burnout_of }
 import ./requests { Answer, Request }
 import ./sensors
-import ./tank { Element, Flow, Tank }
+import ./tank { Element, Tank }
 
 const trip_temperature = 850
 const reset_temperature = 750  // The reset button does nothing until the tank is cooler than this.
 
 const leak_flow = 20  // That's 7.2 liters an hour.
+
+// What the taps ask for in a step, in milliliters at shower temperature. That's up to 90 liters a
+// minute.
+pub type Demand = Int where 0 <= it <= 15_000
 
 pub type Heater {
   pub readonly tank: Tank,
@@ -46,24 +50,25 @@ pub fn Heater.powered(self) -> Element? {
   }
 }
 
-// Runs for one step, in which the taps ask for `demand` of water at shower temperature.
-pub fn Heater.step(edit self, demand: Flow) {
+// Runs for one step.
+pub fn Heater.step(edit self, demand: Demand) {
   // **One element.** A step never takes more electricity than one element does.
   claim @tank.heated - old @tank.heated <= tank.element_joules
 
   powered = @powered()
   outflow = hot_share(demand, @tank)
+  leakage = if @faults.has(:leak) { leak_flow } else { 0 }
   @tank.draw(outflow)
-  if @faults.has(:leak) { @tank.leak(leak_flow) }
+  @tank.leak(leakage)
   @tank.cool()
   if powered is some(element) and not @faults.has(burnout_of(element)) { @tank.heat(element) }
   if @tank.hottest() >= tank.heat_at(trip_temperature) { @is_tripped = true }
 
-  @controller.step(sensors.read(@tank, outflow, @is_tripped))
+  @controller.step(sensors.read(@tank, outflow + leakage, outflow, @is_tripped))
 }
 
 // How much of `demand` the mixing valve takes from the tank. The rest is cold water.
-fn hot_share(demand: Flow, water: Tank) -> Flow {
+fn hot_share(demand: Demand, water: Tank) -> Demand {
   wanted = tank.heat_at(sensors.shower_temperature)
   if water.hottest() <= wanted { demand } else { demand * wanted / water.hottest() }
 }
@@ -90,4 +95,7 @@ pub fn Heater.press_reset(edit self) -> Bool {
 pub fn Heater.damage(edit self, fault: Fault) { @faults.add(fault) }
 
 // Mends every fault. A trip still needs the button.
-pub fn Heater.repair(edit self) { @faults = Set() }
+pub fn Heater.repair(edit self) {
+  @faults = Set()
+  @controller.clear_alarms()
+}

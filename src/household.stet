@@ -1,7 +1,8 @@
 // A made-up family of four. They have habits, but no two of their days are quite the same.
 import bytes { Bytes }
 import random
-import ./tank { Flow, steps_per_day, steps_per_minute }
+import ./heater { Demand }
+import ./tank { steps_per_day, steps_per_minute }
 
 // A habit starts within this many minutes of its usual time.
 const max_drift_minutes = 20
@@ -37,14 +38,14 @@ pub fn Household.new() -> Household { Household {} }
 pub fn Household.open_tap(edit self, liters: TapLiters) { @tap_ml = liters * 1_000 }
 
 // Returns what the taps ask for in this step, counting from midnight on the first day.
-pub fn Household.draw(edit self, step: Size) -> Flow {
+pub fn Household.draw(edit self, step: Size) -> Demand {
   from_tap = min(@tap_ml, tap_flow)
   @tap_ml -= from_tap
   if @is_away { from_tap } else { from_tap + demand(step) }
 }
 
 // What the habits alone ask for.
-pub fn demand(step: Size) -> Flow {
+pub fn demand(step: Size) -> Demand {
   var rng = random.new(step / steps_per_day), liters_per_minute = 0
   minute = (step % steps_per_day) / steps_per_minute
   for habit in Habit.all {

@@ -15,7 +15,8 @@ test "nobody draws water in the small hours" (day: u16, minute: u8) {
 }
 
 test "every habit and the tap at once are a flow that the tank can take" {
-  expect Habit.all.sum(habit => habit.flow) * 1_000 / steps_per_minute + tap_flow <= tank.layer_ml
+  habits_flow = Habit.all.sum(habit => habit.flow) * 1_000 / steps_per_minute
+  expect Demand.of(habits_flow + tap_flow) is not none
 }
 
 test "a tap gives exactly what it was opened for" {

@@ -59,7 +59,7 @@ test "a new tank is hot from top to bottom" {
     expect ask("STATUS")
       == "OK day=1 time=00:00 element=none usable_l=288 minimum_l=100 stored_wh=10047"
         + " room_wh=3069 event=none event_left_s=0 ended=none vacation=off vacation_left_s=0"
-        + " tripped=no"
+        + " tripped=no alarms=none"
     expect ask("ENERGY") == "OK initial_j=36169200 heated_j=0 stored_j=36169200 used_j=0 lost_j=0"
   })
 }
@@ -225,5 +225,17 @@ test "whatever fails during a remote request, the heater stays tripped" {
     sign_in("utility")
     _ = simulate(() => send("utility", "VACATION 1"))
     expect status("tripped") == "yes"
+  })
+}
+
+test "callers hear of faults only once the sensors have shown them" {
+  with_server(() => {
+    for fault in ["leak", "upper_element"] { expect at_panel("BREAK {fault}").starts_with("OK") }
+    expect status("alarms") == "none"
+
+    expect ask("PREHEAT 60") == "OK"
+    expect at_panel("ADVANCE 10").starts_with("OK")
+    expect status("alarms") == "upper_element,leak" and status("ended") == "fault"
+    expect ask("PAUSE 5") == "DECLINED fault"
   })
 }

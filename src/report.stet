@@ -1,5 +1,6 @@
 // Words what the heater tells its callers.
 import error
+import ./faults { Fault }
 import ./heater { Heater }
 import ./requests { Answer, Ending }
 import ./state { State }
@@ -26,6 +27,7 @@ pub fn status(state: State) -> Text {
     "vacation={controller.vacation.phase().name}",
     "vacation_left_s={controller.vacation.steps_left * step_seconds}",
     "tripped={if heater.is_tripped { "yes" } else { "no" }}",
+    "alarms={alarm_names(controller.diagnosis.alarms)}",
   ]
   fields.join(" ")
 }
@@ -60,6 +62,10 @@ fn ending_name(ending: Ending?) -> Text {
     :resumed => "resumed"
     :stopped(obstacle) => obstacle.name
   }
+}
+
+fn alarm_names(alarms: Set<Fault>) -> Text {
+  if alarms.is_empty() { "none" } else { alarms.map(fault => fault.name).join(",") }
 }
 
 fn time_of_day(steps: Size) -> Text {

@@ -15,6 +15,7 @@ pub type Request =
 // Why an event is declined, or is ended early.
 pub type Obstacle =
   | tripped    // The overheating cutoff has tripped.
+  | fault      // A leak or a broken part has been diagnosed.
   | low_water  // There's less usable water than the household's minimum.
   | vacation   // Heat that's stored for an empty house would be wasted.
 

@@ -1,5 +1,5 @@
 // What the heater's sensors measure, and what can be worked out from that alone. There's a
-// thermometer on each layer, which reads in tenths of a degree, and a meter on the hot outlet.
+// thermometer on each layer, which reads in tenths of a degree, and a meter on each pipe.
 import arrays
 import ./tank { Element, Flow, Tank, Temperature, layer_count, layer_ml }
 
@@ -8,19 +8,29 @@ pub const shower_temperature = 400
 
 pub data Readings {
   temperatures: [Temperature; layer_count],  // from the bottom up
-  outflow: Flow,                             // in the latest step
-  is_tripped: Bool,                          // whether the overheating cutoff is open
+  inflow: Flow,                              // in the latest step
+  outflow: Flow,
+  is_tripped: Bool,  // whether the overheating cutoff is open
 }
 
-pub fn read(water: Tank, outflow: Flow = 0, is_tripped: Bool = false) -> Readings {
+pub fn read(
+  water: Tank,
+  inflow: Flow = 0,
+  outflow: Flow = 0,
+  is_tripped: Bool = false,
+) -> Readings {
   Readings {
     temperatures: arrays.map(water.layers, heat => tank.temperature_of(heat)),
+    inflow,
     outflow,
     is_tripped,
   }
 }
 
 pub fn Readings.at(self, element: Element) -> Temperature { @temperatures[element.layer] }
+
+// The water that came in during the step, and didn't come out at the taps.
+pub fn Readings.missing_ml(self) -> Int { @inflow - @outflow }
 
 // The heat in the tank, above that of cold water.
 pub fn Readings.stored_joules(self) -> Int {

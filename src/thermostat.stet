@@ -1,4 +1,5 @@
 // Chooses which element to run, to bring the tank to a target temperature.
+import ./faults { Fault, burnout_of }
 import ./sensors { Readings }
 import ./tank { Element, Temperature }
 
@@ -9,10 +10,16 @@ pub const preheat_target = 700  // The mixing valve keeps this from scalding any
 const deadband = 50
 
 // The upper element goes first, because it makes a little water usable quickly.
-pub fn choose(target: Temperature, readings: Readings, running: Element?) -> Element? {
+pub fn choose(
+  target: Temperature,
+  readings: Readings,
+  running: Element?,
+  alarms: Set<Fault>,
+) -> Element? {
   claim if result is some(element) { readings.at(element) < target }
 
   for element in [Element.upper, Element.lower] {
+    if alarms.has(burnout_of(element)) { continue }
     threshold = if running == element { target } else { target - deadband }
     if readings.at(element) < threshold { return element }
   }

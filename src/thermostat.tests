@@ -2,7 +2,7 @@ fn choice(upper: Temperature, lower: Temperature, running: Element?) -> Element?
   var readings = sensors.read(tank.Tank.new())
   readings.temperatures[Element.upper.layer] = upper
   readings.temperatures[Element.lower.layer] = lower
-  choose(normal_target, readings, running)
+  choose(normal_target, readings, running, Set())
 }
 
 test "an element starts below 50 degrees, and runs until 55" {
