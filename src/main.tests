@@ -87,6 +87,8 @@ test "a line that isn't a command closes the connection, and bad arguments don't
 test "a shutdown doesn't wait for an idle caller" {
   with_server(() => {
     sign_in("utility")
+    sign_in("watcher")
+    expect send("watcher", "WATCH").starts_with("OK")
     since = checkpoint()
     send_sigterm()
     expect since.exit_codes() == [0]
@@ -237,5 +239,27 @@ test "callers hear of faults only once the sensors have shown them" {
     expect at_panel("ADVANCE 10").starts_with("OK")
     expect status("alarms") == "upper_element,leak" and status("ended") == "fault"
     expect ask("PAUSE 5") == "DECLINED fault"
+  })
+}
+
+// Returns what the server has sent unasked.
+fn receive(connection: Str) -> Text { write_bytes(connection, "", 1s).bytes().utf8_lossy() }
+
+test "a watching caller is told when its pause is ended, however long it has been silent" {
+  with_server(() => {
+    sign_in("utility")
+    expect send("utility", "WATCH").starts_with("OK day=1 ")
+    lines = send("utility", "PAUSE 600").lines()
+    expect lines is ["OK", notice]
+      and notice.starts_with("NOTICE ")
+      and notice.contains(" event=pause ")
+
+    expect at_panel("ADVANCE 5").starts_with("OK")
+    wait(9m)
+    expect receive("utility") == ""
+
+    for words in ["TAP 300", "ADVANCE 25"] { expect at_panel(words).starts_with("OK") }
+    ending = receive("utility")
+    expect ending.contains(" ended=low_water ") and ending == "NOTICE {ask("STATUS")[3..]}\n"
   })
 }

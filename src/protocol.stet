@@ -3,7 +3,7 @@ import ./requests { Days, Minutes, Request }
 
 pub const max_line_size = 1_024
 
-pub type Command = status | layers | energy | request(Request)
+pub type Command = status | layers | energy | watch | request(Request)
 
 // The caller gets "ERR" and the case's name.
 pub type BadLine =
@@ -16,13 +16,17 @@ pub fn parse(line: [u8]) -> Command {
     ["STATUS"] => :status
     ["LAYERS"] => :layers
     ["ENERGY"] => :energy
+    ["WATCH"] => :watch
     ["PAUSE", minutes] => :request(:start(:pause, parse_minutes(minutes)))
     ["PREHEAT", minutes] => :request(:start(:preheat, parse_minutes(minutes)))
     ["RESUME"] => :request(:resume)
     ["VACATION", days] => :request(:vacation(parse_days(days)))
     ["HOME"] => :request(:home)
-    ["STATUS" | "LAYERS" | "ENERGY" | "PAUSE" | "PREHEAT" | "RESUME" | "VACATION" | "HOME", ..] =>
-      fail BadLine.arguments
+    [
+      "STATUS" | "LAYERS" | "ENERGY" | "WATCH" | "PAUSE" | "PREHEAT" | "RESUME" | "VACATION"
+        | "HOME",
+      ..,
+    ] => fail BadLine.arguments
     else => fail BadLine.unknown
   }
 }

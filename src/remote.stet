@@ -4,8 +4,9 @@ import server/auth_throttle
 import server/config
 import server/listener
 import server/rules
-import ./protocol { Command, max_line_size }
+import ./protocol { max_line_size }
 import ./report
+import ./requests { Request }
 import ./state { database }
 
 pub const options: listener.Options = listener.Options {
@@ -17,9 +18,16 @@ pub const options: listener.Options = listener.Options {
 pub fn handle_connection(edit connection: listener.Connection, tokens: config.Tokens) {
   if not sign_in(edit connection, tokens) { return }
 
+  var shown: report.Headline? = none  // what a watching caller was last told
   loop {
     connection.mark_idle()  // A shutdown doesn't wait for a connection that is between requests.
-    command = protocol.parse(connection.read_line(max_line_size)) catch protocol.BadLine(e) {
+    line = if edit shown is some(headline) {
+      read_line_while_watching(edit connection, edit headline)
+    } else {
+      connection.read_line(max_line_size)
+    }
+
+    command = protocol.parse(line) catch protocol.BadLine(e) {
       connection.send("ERR {e.name}\n")
 
       // The caller may be speaking another protocol, so its later lines mustn't run as commands.
@@ -27,7 +35,20 @@ pub fn handle_connection(edit connection: listener.Connection, tokens: config.To
       continue
     }
 
-    connection.send("{respond(command)}\n")
+    state = database.state()
+    reply = match command {
+      :status => "OK {report.status(state)}"
+      :layers => "OK {report.layers(state.heater)}"
+      :energy => "OK {report.energy(state.heater.tank)}"
+      :watch => {
+        shown = report.headline(state.heater)
+        connection.idle_timeout = forever  // It may only listen from now on.
+        "OK {report.status(state)}"
+      }
+      :request(request) => carry_out(request)
+    }
+
+    connection.send("{reply}\n")
   }
 }
 
@@ -49,22 +70,36 @@ fn sign_in(edit connection: listener.Connection, tokens: config.Tokens) -> Bool 
   outcome is :valid(_)
 }
 
-fn respond(command: Command) -> Text {
-  match command {
-    :status => "OK {report.status(database.state())}"
-    :layers => "OK {report.layers(database.state().heater)}"
-    :energy => "OK {report.energy(database.state().heater.tank)}"
-    :request(request) => {
-      answer = database.change(
-        rules.no_caller(),
-        (state, _) => state.heater.request(request),
-      ) catch e {
-        Log.line("can't save a request: {e}")
-        return report.unsaved(e)
-      }
+// Returns the reply, once the outcome is on disk.
+fn carry_out(request: Request) -> Text {
+  answer = database.change(rules.no_caller(), (state, _) => state.heater.request(request)) catch e {
+    Log.line("can't save a request: {e}")
+    return report.unsaved(e)
+  }
 
-      report.answer(answer)
+  report.answer(answer)
+}
+
+// Sends the status whenever its headline changes, until the caller sends a line. A caller that
+// falls behind skips to the latest, so nothing piles up for it.
+fn read_line_while_watching(
+  edit connection: listener.Connection,
+  edit shown: report.Headline,
+) -> List<u8> {
+  loop {
+    state = database.state()
+    headline = report.headline(state.heater)
+    if headline != shown {
+      connection.send("NOTICE {report.status(state)}\n")
+      shown = headline
     }
+
+    news = database.watch(later => report.headline(later.heater) != headline) catch _ {
+      fail listener.EndReason.aborted
+    }
+
+    connection.mark_idle()
+    return connection.read_line_or(max_line_size, news.key, () => news.is_due()) else continue
   }
 }
 

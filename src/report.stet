@@ -2,12 +2,33 @@
 import error
 import ./faults { Fault }
 import ./heater { Heater }
-import ./requests { Answer, Ending }
+import ./requests { Answer, Ending, EventKind }
 import ./state { State }
 import ./tank { Tank, step_seconds, steps_per_day, steps_per_minute }
 import ./thermostat
+import ./vacation
 
 const joules_per_watt_hour = 3_600
+
+// The parts of the status that a watching caller is told about when they change.
+pub data Headline {
+  event: EventKind?,
+  ending: Ending?,
+  vacation: vacation.Phase,
+  is_tripped: Bool,
+  alarms: Set<Fault>,
+}
+
+pub fn headline(heater: Heater) -> Headline {
+  controller = heater.controller
+  Headline {
+    event: controller.event?.kind,
+    ending: controller.last_ending,
+    vacation: controller.vacation.phase(),
+    is_tripped: heater.is_tripped,
+    alarms: controller.diagnosis.alarms,
+  }
+}
 
 pub fn status(state: State) -> Text {
   heater = state.heater
