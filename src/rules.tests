@@ -1,0 +1,87 @@
+// Tries the rules in NOTES.md on generated lives of a heater. The checks are written from the
+// rules' words, and measure the water itself and not what the sensors say of it.
+import ./controller { Minimum }
+import ./faults { Fault }
+import ./heater { Demand, Heater }
+import ./requests { Request }
+import ./tank { steps_per_minute }
+
+type Happening =
+  | remote(Request)
+  | set_minimum(Minimum)
+  | damage(Fault)
+  | repair
+  | press_reset
+  | run(minutes: u8, demand: Demand)
+  | shower(minutes: u8)
+  | rest(minutes: u8)
+
+// Water that's at least 40 degrees, stretched with water at 10.
+fn shower_liters(heater: Heater) -> F64 {
+  var liters = 0.0
+  for heat in heater.tank.layers {
+    degrees = 10.0 + F64(heat) / 66_980.0
+    if degrees >= 40.0 { liters += 16.0 * (degrees - 10.0) / 30.0 }
+  }
+
+  liters
+}
+
+fn check(heater: Heater) {
+  is_short = shower_liters(heater) < F64(heater.controller.minimum)
+  is_home = heater.controller.vacation.quiet_steps < tank.steps_per_day
+  if is_short { expect not heater.controller.is_paused() }
+  if is_short and is_home and heater.faults.is_empty() and not heater.is_tripped {
+    expect heater.powered() is not none
+  }
+
+  expect heater.tank.layers.all(heat => heat < 76 * 66_980)  // That's 86 degrees.
+  expect heater.controller.diagnosis.alarms.all(fault => heater.faults.has(fault))
+}
+
+fn run(edit heater: Heater, minutes: Int, demand: Demand) {
+  for _ in 0..minutes * steps_per_minute {
+    allowed_joules = if heater.is_tripped { 0 } else { 45_000 }
+    heated = heater.tank.heated
+    heater.step(demand)
+    expect heater.tank.heated - heated <= allowed_joules
+    check(heater)
+  }
+}
+
+fn live(happenings: [Happening]) -> Heater {
+  var heater = Heater()
+  for happening in happenings {
+    was_tripped = heater.is_tripped
+    match happening {
+      :remote(request) => _ = heater.request(request)
+      :set_minimum(minimum) => heater.set_minimum(minimum)
+      :damage(fault) => heater.damage(fault)
+      :repair => heater.repair()
+      :press_reset => _ = heater.press_reset()
+      :run(minutes, demand) => run(edit heater, minutes, demand)
+      :shower(minutes) => run(edit heater, minutes / 8, 1_500)
+      :rest(minutes) => run(edit heater, minutes, 0)
+    }
+
+    if was_tripped and happening is not :press_reset { expect heater.is_tripped }
+    check(heater)
+  }
+
+  heater
+}
+
+test "the rules hold whatever happens to a heater" (happenings: List<Happening>) {
+  _ = live(happenings)
+}
+
+// Generated lives seldom run long enough to overheat.
+test "the rules hold whatever happens after a trip" (happenings: List<Happening>) {
+  overheating: List<Happening> = [:damage(:stuck_relay), :rest(180)]
+  _ = live(overheating + happenings)
+}
+
+test "a sound heater raises no alarm and never trips" (happenings: List<Happening>) {
+  heater = live(happenings.filter(happening => happening is not :damage(_)))
+  expect heater.controller.diagnosis.alarms.is_empty() and not heater.is_tripped
+}
