@@ -6,3 +6,7 @@ limits src/main.stet
   may read $BACKUP_SENT
   may edit $--data, data
   may connect to ./panel.sock, $--socket
+
+  // Remote callers can't reach the reset button.
+  only src/panel may use src/heater.Heater.press_reset
+  only src/main may use src/panel.stet

@@ -22,11 +22,13 @@ pub type Heater {
 
   // The overheating cutoff. It's wired ahead of the relays, so it works even if one is stuck.
   pub readonly is_tripped: Bool = false,
+  pub readonly resets: Size = 0,  // how many trips the button has cleared
 }
   // **Trips.** Only the button on the heater clears a trip.
   claim every method except [press_reset] {
     if old @is_tripped { @is_tripped }
   }
+  claim every method except [press_reset] { @resets == old @resets }
 
   // **Pauses.** There's no pause while usable water is below the household's minimum.
   claim if @controller.is_paused() {
@@ -86,8 +88,10 @@ pub fn Heater.set_minimum(edit self, minimum: Minimum) { @controller.set_minimum
 
 // Returns false if the tank is still too hot for the cutoff to close.
 pub fn Heater.press_reset(edit self) -> Bool {
-  if @is_tripped and @tank.hottest() >= tank.heat_at(reset_temperature) { return false }
+  if not @is_tripped { return true }
+  if @tank.hottest() >= tank.heat_at(reset_temperature) { return false }
   @is_tripped = false
+  @resets += 1
   @controller.notice_reset()
   true
 }

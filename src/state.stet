@@ -13,7 +13,14 @@ pub type State {
 pub State is store.Tables
 
 pub State is saved_state.Stored {
-  fn rules(_before: State, _after: State, edit _tx: saved_state.Tx) {}
+  // Only Heater.press_reset counts a reset, and package.stet lets only the panel call that. So no
+  // other code can clear a trip, even by putting a new heater in place of the old one.
+  fn rules(before: State, after: State, edit tx: saved_state.Tx) {
+    is_cleared = before.heater.is_tripped and not after.heater.is_tripped
+    was_pressed = after.heater.resets > before.heater.resets
+    kept = tx.keeps_rule("only the reset button clears a trip", not is_cleared or was_pressed)
+    proved require kept
+  }
 }
 
 pub const database = saved_state.Database<State>.new()
@@ -21,6 +28,8 @@ pub const database = saved_state.Database<State>.new()
 pub fn State.new() -> State { State {} }
 
 pub fn State.advance(edit self, steps: Size) {
+  claim if old @heater.is_tripped { @heater.is_tripped }
+
   for _ in 0..steps {
     @heater.step(@household.draw(@steps))
     @steps += 1

@@ -10,3 +10,22 @@ test "an ordinary week has no cold shower, and takes about 12 kilowatt-hours a d
 
   expect state.heater.tank.heated / 3_600_000 / 7 is 10..=13
 }
+
+// Returns whether the store would save this edit of a heater that has tripped and then cooled.
+fn is_allowed(make_edit: fn(edit State)) -> Bool {
+  var before = State()
+  before.heater.damage(:stuck_relay)
+  before.advance(steps_per_day)
+  expect before.heater.is_tripped
+
+  var after = copy before, tx = saved_state.fake_tx("", Moment.epoch())
+  make_edit(edit after)
+  saved_state.run_rules(before, after, edit tx)
+  tx.broken_rule is none
+}
+
+test "the store refuses to clear a trip in any way but by the button" {
+  expect is_allowed(state => { expect state.heater.press_reset() })
+  expect is_allowed(state => state.heater.repair())
+  expect not is_allowed(state => { state.heater = Heater() })
+}
