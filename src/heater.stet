@@ -4,7 +4,7 @@ import ./controller { Controller, Minimum }
 import ./faults { Fault, burnout_of }
 import ./requests { Answer, Request }
 import ./sensors
-import ./tank { Element, Tank }
+import ./tank { Element, Tank, layer_count }
 
 const trip_temperature = 850
 const reset_temperature = 750  // The reset button does nothing until the tank is cooler than this.
@@ -30,12 +30,59 @@ pub type Heater {
   }
   claim every method except [press_reset] { @resets == old @resets }
 
-  // **Pauses.** There's no pause while usable water is below the household's minimum.
+  // Whatever is broken, the tank trips at 85 degrees, and never reaches 86.
+  claim @tank.layers.all(heat => heat < tank.heat_at(if @is_tripped { 860 } else { 850 }))
+
+  // The controller never acts on stale readings.
+  claim @controller.readings.is_tripped == @is_tripped
+  claim every at in 0..layer_count {
+    @controller.readings.temperatures[at] == tank.temperature_of(@tank.layers[at])
+  }
+
+  // **Pauses.** There's no pause while usable water is below the household's minimum, by the
+  // sensors or in fact.
   claim if @controller.is_paused() {
     @controller.readings.usable_ml() >= @controller.minimum * 1_000
   }
+  claim if @controller.is_paused() { holds_shower_water(@tank, @controller.minimum) }
+
+  // The utility gets what it was promised.
+  claim if @controller.is_paused() { @controller.element is none }
+
+  // **Showers.** A household that drew water in the last day, and is short of it, has an element
+  // switched on, unless there's a trip or an alarm.
+  claim if @controller.vacation.quiet_steps < tank.steps_per_day
+      and not @is_tripped
+      and @controller.diagnosis.alarms.is_empty() {
+        holds_shower_water(@tank, @controller.minimum) or @controller.element is not none
+      }
 
 pub Heater is Bytes
+
+// Whether the layers that are at 40 degrees or more have the heat for this many liters at 40. A
+// layer is 16 liters. This is for the claims, and shares nothing with the sensors' arithmetic.
+fn holds_shower_water(water: Tank, liters: Minimum) -> Bool {
+  at_40_degrees = 300 * 6_698
+  16 * water.layers.sum(heat => if heat >= at_40_degrees { heat } else { 0 })
+    >= liters * at_40_degrees
+}
+
+// The thermometers round down, so they never show more usable water than there is.
+proof fn readings_are_cautious(water: Tank, readings: sensors.Readings, liters: Minimum) {
+  require every at in 0..layer_count {
+    readings.temperatures[at] == tank.temperature_of(water.layers[at])
+  }
+
+  claim if readings.usable_ml() >= liters * 1_000 { holds_shower_water(water, liters) }
+}
+
+// The thermostat only rests when the lower element's layer is at 50 degrees, and the layers above
+// that are no cooler.
+proof fn a_hot_tank_meets_any_minimum(water: Tank, liters: Minimum) {
+  claim if tank.temperature_of(water.layers[Element.lower.layer]) >= 500 {
+    holds_shower_water(water, liters)
+  }
+}
 
 pub fn Heater.new() -> Heater {
   water = Tank.new()
@@ -57,6 +104,19 @@ pub fn Heater.step(edit self, demand: Demand) {
   // **One element.** A step never takes more electricity than one element does.
   claim @tank.heated - old @tank.heated <= tank.element_joules
 
+  // It takes none while the heater is tripped, or in a pause unless the relay is stuck.
+  claim if old @is_tripped { @tank.heated == old @tank.heated }
+  claim if old @controller.is_paused() and not @faults.has(:stuck_relay) {
+    @tank.heated == old @tank.heated
+  }
+
+  // An element that's switched on does heat the water, unless it has burned out.
+  claim if old @controller.element is some(on)
+      and not old @is_tripped
+      and not @faults.has(burnout_of(on)) {
+    @tank.heated == old @tank.heated + tank.element_joules
+  }
+
   powered = @powered()
   outflow = hot_share(demand, @tank)
   leakage = if @faults.has(:leak) { leak_flow } else { 0 }
@@ -67,6 +127,8 @@ pub fn Heater.step(edit self, demand: Demand) {
   if @tank.hottest() >= tank.heat_at(trip_temperature) { @is_tripped = true }
 
   @controller.step(sensors.read(@tank, outflow + leakage, outflow, @is_tripped))
+  proof readings_are_cautious(@tank, @controller.readings, @controller.minimum)
+  proof a_hot_tank_meets_any_minimum(@tank, @controller.minimum)
 }
 
 // How much of `demand` the mixing valve takes from the tank. The rest is cold water.
@@ -78,6 +140,21 @@ fn hot_share(demand: Demand, water: Tank) -> Demand {
 // This is all that a remote caller can do to the heater.
 pub fn Heater.request(edit self, request: Request) -> Answer {
   claim if result is :declined(_) { identical(self, old self) }
+  claim @controller.minimum == old @controller.minimum
+
+  // A pause is accepted exactly when there's enough water, and no trip or alarm.
+  claim if request is :start(:pause, _) {
+    (result is :accepted)
+      == (@controller.readings.usable_ml() >= @controller.minimum * 1_000
+        and not @is_tripped
+        and @controller.diagnosis.alarms.is_empty())
+  }
+
+  claim if request is :start(kind, minutes) and result is :accepted {
+    @controller.event is some(event)
+      and event.kind == kind
+      and event.steps_left * tank.step_seconds == minutes * 60
+  }
 
   @controller.request(request)
 }
