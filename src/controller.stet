@@ -17,6 +17,7 @@ pub type Controller {
   pub readonly readings: Readings,
   pub readonly minimum: Minimum = 100,
   pub readonly event: Event? = none,
+  pub readonly events_started: Size = 0,
   pub readonly last_ending: Ending? = none,  // of the latest event, once it has ended
   pub readonly vacation: Vacation = Vacation(),
   pub readonly diagnosis: Diagnosis = Diagnosis(),
@@ -50,6 +51,7 @@ pub fn Controller.request(edit self, request: Request) -> Answer {
     :start(kind, minutes) => {
       if @obstacle_to(kind) is some(obstacle) { return :declined(obstacle) }
       @event = Event { kind, steps_left: minutes * steps_per_minute }
+      @events_started += 1
       @last_ending = none
     }
     :resume => @end_event(:resumed)

@@ -2,7 +2,7 @@
 import error
 import ./faults { Fault }
 import ./heater { Heater }
-import ./requests { Answer, Ending, EventKind }
+import ./requests { Answer, Ending }
 import ./state { State }
 import ./tank { Tank, step_seconds, steps_per_day, steps_per_minute }
 import ./thermostat
@@ -12,8 +12,8 @@ const joules_per_watt_hour = 3_600
 
 // The parts of the status that a watching caller is told about when they change.
 pub data Headline {
-  event: EventKind?,
-  ending: Ending?,
+  events_started: Size,  // so that an event can't start and end unnoticed between two looks
+  has_event: Bool,
   vacation: vacation.Phase,
   is_tripped: Bool,
   alarms: Set<Fault>,
@@ -22,8 +22,8 @@ pub data Headline {
 pub fn headline(heater: Heater) -> Headline {
   controller = heater.controller
   Headline {
-    event: controller.event?.kind,
-    ending: controller.last_ending,
+    events_started: controller.events_started,
+    has_event: controller.event is not none,
     vacation: controller.vacation.phase(),
     is_tripped: heater.is_tripped,
     alarms: controller.diagnosis.alarms,
