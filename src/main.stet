@@ -22,7 +22,7 @@ data ServeOptions {
   listen: net.Address,    // where remote callers connect
   data: cli.File?,        // the folder that the heater is saved in (data by default)
   socket: cli.File?,      // the panel's Unix socket (panel.sock by default)
-  speed: pace.Speed = 1,  // simulated seconds per real second, from 0 to 3600
+  speed: pace.Speed = 1,  // simulated seconds per real second
 }
 
 data PanelOptions {

@@ -1,0 +1,113 @@
+#!/usr/bin/env python3
+"""Runs the built server, for what a simulation can't show: real sockets, a real kill, many callers
+and the largest commands. PROGRAM is the program's path, and PORT is a free port."""
+import os
+import socket
+import subprocess
+import time
+
+PROGRAM, PORT = os.environ["PROGRAM"], int(os.environ["PORT"])
+TOKEN = os.urandom(16).hex()
+
+
+def start(speed):
+    server = subprocess.Popen(
+        [PROGRAM, "serve", "--listen", f"127.0.0.1:{PORT}", "--speed", str(speed)],
+        env={**os.environ, "TOKENS": f"utility:{TOKEN}"},
+        stdout=subprocess.PIPE,
+    )
+    assert server.stdout.readline().startswith(b"listening on ")
+    return server
+
+
+def fields(reply):
+    word, *pairs = reply.split()
+    assert word == "OK", reply
+    return dict(pair.split("=") for pair in pairs)
+
+
+def panel(words):
+    return fields(subprocess.check_output([PROGRAM, "panel", *words.split()], text=True))
+
+
+class Caller:
+    def __init__(self):
+        self.stream = socket.create_connection(("127.0.0.1", PORT), timeout=30).makefile("rw")
+        assert self.ask(f"AUTH {TOKEN}") == "OK"
+
+    def send(self, line):
+        self.stream.write(line + "\n")
+        self.stream.flush()
+
+    def receive(self):
+        return self.stream.readline().strip()
+
+    def ask(self, line):
+        self.send(line)
+        return self.receive()
+
+
+def many_callers_are_answered_and_told():
+    watchers = [Caller() for _ in range(100)]
+    callers = [Caller() for _ in range(100)]
+    for watcher in watchers:
+        assert fields(watcher.ask("WATCH"))["event"] == "none"
+    for caller in callers:
+        caller.send("PAUSE 1440")
+    assert all(caller.receive() == "OK" for caller in callers)
+
+    assert panel("ADVANCE 600")["ended"] == "low_water"
+    for watcher in watchers:
+        while " ended=low_water " not in (notice := watcher.receive()):
+            assert notice.startswith("NOTICE "), notice
+
+
+def the_longest_vacation_ends_with_hot_water_and_the_energy_adds_up():
+    caller = Caller()
+    panel("AWAY")
+    assert caller.ask("VACATION 365") == "OK"
+    for _ in range(52):
+        status = panel("ADVANCE 10080")
+        assert (status["vacation"], status["alarms"]) == ("cooling", "none"), status
+    status = panel("ADVANCE 1440")
+    assert status["vacation"] == "off" and int(status["usable_l"]) >= 250, status
+
+    joules = {name: int(value) for name, value in fields(caller.ask("ENERGY")).items()}
+    came_in = joules["initial_j"] + joules["heated_j"]
+    assert came_in == joules["stored_j"] + joules["used_j"] + joules["lost_j"], joules
+
+
+def trip():
+    panel("BREAK stuck_relay")
+    assert panel("ADVANCE 1440")["tripped"] == "yes"
+    assert panel("REPAIR")["tripped"] == "yes"
+
+
+def the_trip_is_still_there_until_the_button_is_pressed():
+    caller = Caller()
+    assert caller.ask("PREHEAT 60") == "DECLINED tripped"
+    assert caller.ask("RESET") == "ERR unknown"
+
+    # At full speed, the tank cools enough in a few seconds.
+    panel("TAP 1000")
+    caller, deadline = Caller(), time.monotonic() + 30
+    while fields(caller.ask("STATUS"))["usable_l"] != "0":
+        assert time.monotonic() < deadline
+        time.sleep(0.1)
+    assert panel("RESET")["tripped"] == "no"
+
+
+server = start(speed=0)
+try:
+    many_callers_are_answered_and_told()
+    the_longest_vacation_ends_with_hot_water_and_the_energy_adds_up()
+    trip()
+    server.kill()
+    server.wait()
+
+    server = start(speed=3600)
+    the_trip_is_still_there_until_the_button_is_pressed()
+    server.terminate()
+    assert server.wait(timeout=10) == 0
+finally:
+    server.kill()
