@@ -50,14 +50,24 @@ pub type Heater {
   claim if @controller.is_paused() { @controller.element is none }
 
   // **Showers.** A household that drew water in the last day, and is short of it, has an element
-  // switched on, unless there's a trip or an alarm.
-  claim if @controller.vacation.quiet_steps < tank.steps_per_day
-      and not @is_tripped
-      and @controller.diagnosis.alarms.is_empty() {
-        holds_shower_water(@tank, @controller.minimum) or @controller.element is not none
-      }
+  // switched on, unless the heater has tripped or has found its lower element burned out.
+  claim if owes_hot_water(@controller) {
+    holds_shower_water(@tank, @controller.minimum) or @controller.element is not none
+  }
+
+  // Nothing but time without a draw makes the house seem empty.
+  claim every method except [step] {
+    @controller.vacation.quiet_steps == old @controller.vacation.quiet_steps
+  }
 
 pub Heater is Bytes
+
+// This is for the claims.
+fn owes_hot_water(controller: Controller) -> Bool {
+  controller.vacation.quiet_steps < tank.steps_per_day
+    and not controller.readings.is_tripped
+    and not controller.diagnosis.alarms.has(:lower_element)
+}
 
 // Whether the layers that are at 40 degrees or more have the heat for this many liters at 40. A
 // layer is 16 liters. This is for the claims, and shares nothing with the sensors' arithmetic.
@@ -117,6 +127,10 @@ pub fn Heater.step(edit self, demand: Demand) {
     @tank.heated == old @tank.heated + tank.element_joules
   }
 
+  // Any draw shows that someone is home.
+  claim @controller.vacation.quiet_steps
+    == if demand > 0 { 0 } else { old @controller.vacation.quiet_steps + 1 }
+
   powered = @powered()
   outflow = hot_share(demand, @tank)
   leakage = if @faults.has(:leak) { leak_flow } else { 0 }
@@ -131,10 +145,11 @@ pub fn Heater.step(edit self, demand: Demand) {
   proof a_hot_tank_meets_any_minimum(@tank, @controller.minimum)
 }
 
-// How much of `demand` the mixing valve takes from the tank. The rest is cold water.
+// How much of `demand` the mixing valve takes from the tank. The rest is cold water. It rounds
+// up, so that even a trickle shows on the meter.
 fn hot_share(demand: Demand, water: Tank) -> Demand {
   wanted = tank.heat_at(sensors.shower_temperature)
-  if water.hottest() <= wanted { demand } else { demand * wanted / water.hottest() }
+  if water.hottest() <= wanted { demand } else { (demand * wanted).ceil_div(water.hottest()) }
 }
 
 // This is all that a remote caller can do to the heater.

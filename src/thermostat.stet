@@ -17,7 +17,9 @@ pub fn choose(
   alarms: Set<Fault>,
 ) -> Element? {
   claim if result is some(element) { readings.at(element) < target }
-  claim if result is none and alarms.is_empty() { readings.at(:lower) >= target - deadband }
+  claim if result is none and not alarms.has(:lower_element) {
+    readings.at(:lower) >= target - deadband
+  }
 
   for element in [Element.upper, Element.lower] {
     if alarms.has(burnout_of(element)) { continue }
