@@ -2,11 +2,16 @@
 
 ## Open questions about the spec
 - **Who may clear a trip?** SPEC.md only says who may not. Here it's someone at the heater: a
-  button on a front panel, which is a Unix socket that only the server's own user can open.
+  button on a front panel, which is a Unix socket that answers only the server's own user.
 - **May a vacation take the hot water that a pause may not?** SPEC.md only protects the minimum from
-  pauses, so a caller could send VACATION in place of PAUSE. Here a vacation keeps the minimum too,
-  until nobody has drawn water for a day.
+  pauses, so a caller could send VACATION in place of PAUSE. Here the tank is kept hot in a
+  vacation until nobody has drawn water for a day.
 - **Who sets the minimum?** Here the household does, at the panel. No remote caller can.
+- **Do callers differ?** SPEC.md doesn't tell them apart, so any token may send any remote command,
+  and may replace or end another caller's event or vacation.
+- **Should a pause end ahead of the minimum?** It ends when the water falls below it, as SPEC.md
+  says, and doesn't look ahead. A shower draws heat four times as fast as an element gives it, so the
+  minimum is a reserve that showers can then use up.
 
 ## Rules that must always hold
 1. A pause never goes on while we have less hot water than our minimum. It's declined, or it ends.
@@ -17,3 +22,23 @@
 5. The energy that's reported adds up: what went in is stored, was used, or was lost.
 6. A leak or a burned-out element is reported, and a sound heater is never blamed for one.
 7. A request that was accepted isn't forgotten in a crash.
+
+## Other rules
+- A new event replaces the one that's under way, and a new vacation replaces the old. A pause leaves
+  a vacation as it is. RESUME and HOME are accepted even when there's nothing to end.
+- A vacation is never declined. The tank reheats in its last six hours, and for a day after any draw.
+- While a vacation cools the tank there's no frost guard, since the room is always at 18 °C. Cold
+  water comes in at 10 °C.
+- A pause is declined for low water even in a vacation, when nobody needs the water.
+- An element starts 5 °C below its target, and the upper one goes first. So a preheat of a tank
+  that's nearly at 70 °C is accepted, but may not heat.
+- A leak is reported once a liter is missing. A burned-out element is found within four minutes of
+  being switched on and left on, so one that isn't needed goes unnoticed until it is.
+- The heater stops using an element that it has found burned out, and runs on the other. A leak
+  doesn't stop the heating or shut off the water.
+- A stuck relay powers the lower element whenever the upper one is off. REPAIR doesn't clear a trip.
+- Simulated time stands still while the server is down or can't save. A new heater starts at
+  midnight, full of water at 55 °C, and every heater's family has the same run of days.
+- A watcher that falls behind gets the latest status, and not each one in between.
+- A caller that's silent for five minutes is disconnected, unless it has sent WATCH. A line may have
+  1,024 bytes.

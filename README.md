@@ -1,2 +1,99 @@
 # Grid responsive water heater
-A TCP server that plays one hot water tank. SPEC.md says what it's for.
+A TCP server that plays one water heater, which a power utility can use as a flexible load. The tank
+is 192 liters in twelve layers, with two elements of 4,500 watts, and a made-up family draws it
+down. Callers ask it to pause, heat early or go on vacation. It decides whether it can, reports its
+stored energy and hot water, and works out from its sensors when something is broken.
+
+## Running it
+Build it with `stet build`. Then, in bash:
+
+    TOKEN=$(openssl rand -hex 16)
+    TOKENS=utility:$TOKEN tmp/main serve --listen 127.0.0.1:9000 --speed 0 &
+    sleep 1
+
+    exec 3<>/dev/tcp/127.0.0.1/9000
+    ask() { echo "$*" >&3; read -r reply <&3; echo "$reply"; }
+    ask AUTH $TOKEN                  # OK
+    ask PAUSE 600                    # OK
+    tmp/main panel ADVANCE 480       # The morning's showers end the pause: ended=low_water
+    tmp/main panel BREAK leak
+    tmp/main panel ADVANCE 10        # alarms=leak
+    ask PAUSE 60                     # DECLINED fault
+    kill $!
+
+`--speed` is simulated seconds per real second, up to 3600, and is 1 by default. At 0, only ADVANCE
+moves time. The heater is saved in `--data` (data/ by default). TOKENS is `name:token` pairs with
+commas between them. The connection isn't encrypted, so put a tunnel around it on a real network.
+
+## The protocol
+A request is one line, and so is its reply. The first line has to be `AUTH token`. Every length of
+time is in the heater's own, simulated time.
+
+| Command | What it does |
+|-|-|
+| `PAUSE minutes` | Starts an *event* in which the elements stay off, for 1 to 1440 minutes |
+| `PREHEAT minutes` | Starts an event in which the tank heats to 70 °C, in place of 55 °C |
+| `RESUME` | Ends the event |
+| `VACATION days` | Lets the tank cool, for 1 to 365 days, once nobody has drawn water for a day |
+| `HOME` | Ends the vacation |
+| `STATUS` | Reports the fields below, as `name=value` |
+| `WATCH` | The same, and from then on sends `NOTICE` and the status, between replies, when `event`, `vacation`, `tripped` or `alarms` changes |
+| `LAYERS` | Reports each layer's temperature, from the top down |
+| `ENERGY` | Reports joules: `initial_j` + `heated_j` = `stored_j` + `used_j` + `lost_j` |
+
+| Field | What it is |
+|-|-|
+| `day`, `time` | The simulated clock |
+| `element` | The one that has power: `upper`, `lower` or `none` |
+| `usable_l`, `minimum_l` | Liters of 40 °C shower water that the tank can give, and the household's minimum |
+| `stored_wh`, `room_wh` | The heat in the tank, above cold water's, and how much more a preheat could store |
+| `event`, `event_left_s` | `pause`, `preheat` or `none`, and its seconds to go |
+| `ended` | How the latest event ended: `completed`, `resumed` or an obstacle. Until then, `none` |
+| `vacation`, `vacation_left_s` | `off`, `waiting` for the house to empty, `cooling` or `rewarming`, and its seconds to go |
+| `tripped` | `yes` if the overheating cutoff has tripped |
+| `alarms` | `none`, or any of `leak`, `upper_element`, `lower_element` and `stuck_relay`, with commas |
+
+A reply is `OK`, `DECLINED obstacle` or `ERR word`. An obstacle declines an event, and ends one
+that's under way. It's `tripped`, `fault` (any alarm), `low_water` (for a pause) or `vacation` (for a
+preheat). After `ERR arguments` or `ERR try_later` nothing has changed. After `ERR uncertain` or no
+reply, a request may have been saved, so ask for the status. A failed sign-in, `ERR unknown`,
+`ERR too_long` and `ERR full` close the connection.
+
+## The front panel
+`tmp/main panel COMMAND` stands for someone at the heater. It goes through a Unix socket (`--socket`,
+panel.sock by default) that answers only the user who runs the server. It prints the status.
+
+| Command | What it does |
+|-|-|
+| `STATUS` | Nothing else |
+| `MINIMUM liters` | Sets the household's minimum, from 0 to 200. It starts at 100 |
+| `RESET` | Clears a trip. It's `DECLINED too_hot` until the tank is below 75 °C |
+| `BREAK fault`, `REPAIR` | Causes one of the faults under `alarms`, or mends them all and clears the alarms |
+| `TAP liters` | Runs a tap, at 12 liters a minute, for up to 1000 liters |
+| `AWAY`, `BACK` | Sends the family away, or brings it back. VACATION alone doesn't |
+| `ADVANCE minutes` | Skips ahead, by up to a week |
+
+## What's proved
+These hold after every command and every ten-second step, whatever is broken.
+- There's never a pause while usable water is below the minimum, by the sensors or in fact. A pause is
+  accepted exactly when the sensors show enough water and there's no trip or alarm. During one, the
+  elements take no power unless the relay is stuck.
+- A household that drew water in the last day, and is below its minimum, has an element switched on,
+  unless the heater has tripped or has an alarm for its lower element.
+- A step never takes more electricity than one element does. The heater has no state in which two are on.
+- The tank trips at 85 °C, never reaches 86 °C, and takes no power while it's tripped.
+- Only the reset button clears a trip, in any change that's saved. The compiler lets only the panel's
+  code press it.
+- A declined request changes nothing, and no request changes the minimum.
+- The tank's heat is exactly what it began with and was given, less what was used and lost.
+
+The rest is only tested. That includes finding faults and raising no false alarms, how true the
+physics is to a real tank, how long events and vacations last, parsing, the wording of replies,
+notices, sign-in, and that trips and accepted requests survive a crash. The panel checks its caller's
+user on every connection, but no test calls it as another user.
+
+## How it's built
+In src/, **tank** is the water, and **household** draws it. **controller** decides, from the
+**sensors** alone, with **thermostat**, **vacation** and **diagnosis**. **heater** wires them
+together, and has most of the claims. **state** is what's saved, and **pace** moves its time.
+**remote** and **panel** handle connections, with **protocol** and **report**.
