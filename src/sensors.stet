@@ -1,6 +1,5 @@
 // What the heater's sensors measure, and what can be worked out from that alone. There's a
 // thermometer on each layer, which reads in tenths of a degree, and a meter on each pipe.
-import arrays
 import ./tank { Element, Flow, Tank, Temperature, layer_count, layer_ml }
 
 // Water is usable if it's hot enough for a shower.
@@ -19,12 +18,10 @@ pub fn read(
   outflow: Flow = 0,
   is_tripped: Bool = false,
 ) -> Readings {
-  Readings {
-    temperatures: arrays.map(water.layers, heat => tank.temperature_of(heat)),
-    inflow,
-    outflow,
-    is_tripped,
-  }
+  var temperatures: [Temperature; layer_count] = [tank.inlet_temperature; layer_count]
+  for at, heat in water.layers { temperatures[at] = tank.temperature_of(heat) }
+
+  Readings { temperatures, inflow, outflow, is_tripped }
 }
 
 pub fn Readings.at(self, element: Element) -> Temperature { @temperatures[element.layer] }
