@@ -32,8 +32,9 @@
 - A pause is declined for low water even in a vacation, when nobody needs the water.
 - An element starts 5 °C below its target, and the upper one goes first. So a preheat of a tank
   that's nearly at 70 °C is accepted, but may not heat.
-- A leak is reported once a liter is missing. A burned-out element is found within four minutes of
-  being switched on and left on, so one that isn't needed goes unnoticed until it is.
+- A leak is reported once a liter is missing. A burned-out element is found within a minute of
+  being switched on, so one that isn't needed goes unnoticed until it is. Shorter spells add up,
+  though heat from the other element, or hours of rest, can cancel them.
 - The heater stops using an element that it has found burned out, and runs on the other. A leak
   doesn't stop the heating or shut off the water.
 - A stuck relay powers the lower element whenever the upper one is off. REPAIR doesn't clear a trip.

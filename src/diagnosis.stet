@@ -1,28 +1,32 @@
 // Infers faults from the sensors, by keeping books on water and on heat. Nothing measures the
 // elements themselves, so they're judged by whether the heat that they should give turns up.
 import bytes { Bytes }
-import ./faults { Fault, burnout_of }
+import ./faults { Fault }
 import ./sensors { Readings }
-import ./tank { Element, steps_per_minute }
+import ./tank { Element, element_joules, joules_per_tenth, layer_count, layer_ml }
 
 // A leak is reported once this much more water has come in than has gone out.
 const leak_alarm_ml = 1_000
 
-// Rounding in the thermometers can hide 80 kJ, which is more than an element gives in a step. So
-// heat is judged over a trial, in which an element gives 540 kJ, against half of that.
-const trial_steps = 2 * steps_per_minute
-const trial_threshold = trial_steps * tank.element_joules / 2
+// The most heat that the thermometers can hide by rounding down. It's 80 kJ, which is more than an
+// element gives in a step, so no step can be judged alone.
+const rounding_joules = layer_count * joules_per_tenth
 
-// A run of steps in which the same element was switched on, or none was.
-data Trial { element: Element?, steps: Size = 0, joules_gained: Int = 0 }
+// How far off the estimate of a step's loss to the room can be.
+const standby_doubt_joules = 16
 
 pub type Diagnosis {
   pub readonly alarms: Set<Fault> = Set(),  // Each stays until the heater is repaired.
   missing_ml: Int = 0,
-  trial: Trial = Trial { element: none },
+
+  // These are running balances, in joules. They're kept through every step, whatever is switched
+  // on, so that switching can't wipe them and one step's rounding cancels the next one's.
+  upper_shortfall: Size = 0,  // heat that the element should have given, and that hasn't shown
+  lower_shortfall: Size = 0,
+  surplus: Size = 0,  // heat that has shown, and that nothing was switched on to give
 }
 
-pub Diagnosis is Bytes
+pub Diagnosis is Bytes { removed = ["trial"] }
 
 pub fn Diagnosis.new() -> Diagnosis { Diagnosis {} }
 
@@ -31,27 +35,40 @@ pub fn Diagnosis.step(edit self, before: Readings, after: Readings, element: Ele
   @missing_ml += after.missing_ml()
   if @missing_ml >= leak_alarm_ml { @alarms.add(:leak) }
 
-  if @trial.element != element { @trial = Trial { element } }
-  @trial.steps += 1
-  @trial.joules_gained += joules_gained(before, after)
-  if @trial.steps >= trial_steps {
-    if verdict(@trial) is some(fault) { @alarms.add(fault) }
-    @trial = Trial { element }
-  }
+  // Each part gets the benefit of the doubt, so only rounding can count against a sound one.
+  gained = joules_gained(before, after)
+  upper_due = if element == :upper { element_joules } else { 0 }
+  lower_due = if element == :lower { element_joules } else { 0 }
+  @upper_shortfall = max(@upper_shortfall + upper_due - gained.most, 0)
+  @lower_shortfall = max(@lower_shortfall + lower_due - gained.most, 0)
+  @surplus = max(@surplus + gained.least - upper_due - lower_due, 0)
+
+  if @upper_shortfall > rounding_joules { @alarms.add(:upper_element) }
+  if @lower_shortfall > rounding_joules { @alarms.add(:lower_element) }
+  if @surplus > rounding_joules { @alarms.add(:stuck_relay) }
 }
 
-// The heat that appeared in a step, whether it's still in the tank or left with the water. Without
-// the second part, a shower would look like a burned-out element.
-fn joules_gained(before: Readings, after: Readings) -> Int {
-  drawn = tank.heat_at(before.temperatures[tank.layer_count - 1]) * after.outflow
-  leaked = tank.heat_at(before.temperatures[0]) * after.missing_ml()
-  after.stored_joules() - before.stored_joules() + (drawn + leaked) / tank.layer_ml
+data Estimate { least: Int, most: Int }
+
+// The heat that appeared in a step, whether it shows on the thermometers or has left the tank.
+// Without the second part, a shower would look like a burned-out element.
+fn joules_gained(before: Readings, after: Readings) -> Estimate {
+  shown = after.stored_joules() - before.stored_joules()
+  gone = joules_gone(before, after)
+  Estimate { least: shown + gone.least, most: shown + gone.most }
 }
 
-fn verdict(trial: Trial) -> Fault? {
-  has_heated = trial.joules_gained >= trial_threshold
-  match trial.element {
-    some(element) => if has_heated { none } else { burnout_of(element) }
-    none => if has_heated { :stuck_relay } else { none }
+// The heat that went to the taps, a leak and the room in a step. What leaked may have been the
+// cold water that had just come in.
+fn joules_gone(before: Readings, after: Readings) -> Estimate {
+  top = tank.heat_at(before.temperatures[layer_count - 1])
+  bottom = tank.heat_at(before.temperatures[0])
+  least_drawn = top * after.outflow / layer_ml
+  most_drawn = (top + joules_per_tenth) * after.outflow / layer_ml
+  most_leaked = (bottom + joules_per_tenth) * after.missing_ml() / layer_ml
+  standby = tank.standby_joules(after.stored_joules())
+  Estimate {
+    least: least_drawn + standby - standby_doubt_joules,
+    most: most_drawn + most_leaked + standby + standby_doubt_joules,
   }
 }

@@ -1,5 +1,7 @@
+import ./faults { burnout_of }
 import ./heater { Heater }
 import ./helpers { rest, shower, usable_liters }
+import ./household
 import ./requests
 
 fn alarms(heater: Heater) -> List<Fault> { heater.controller.diagnosis.alarms.keys() }
@@ -11,14 +13,14 @@ test "a leak is found in nine minutes, whether or not a shower is running" {
   expect alarms(heater) == [:leak]
 }
 
-test "a burned-out element is found within four minutes of use, even during a shower" {
+test "a burned-out element is found within a minute of use, even during a shower" {
   element = each(Element.all)
   var heater = Heater()
   while heater.powered() != element { heater.step(1_500) }
-  for _ in 0..each(0..trial_steps) { heater.step(1_500) }
+  for _ in 0..each(0..12) { heater.step(1_500) }
 
   heater.damage(burnout_of(element))
-  shower(edit heater, 4)
+  shower(edit heater, 1)
   expect alarms(heater) == [burnout_of(element)]
 }
 
@@ -57,4 +59,49 @@ test "an alarm ends an event and declines the next, until the heater is repaired
   heater.repair()
   rest(edit heater, 10)
   expect alarms(heater) == [] and heater.request(:start(kind, 60)) == :accepted
+}
+
+// A caller asks for a pause and a preheat in turn, and leaves each for this many steps.
+fn alternate(edit heater: Heater, step: Size, pause_steps: Size, preheat_steps: Size) {
+  at = step % (pause_steps + preheat_steps)
+  if at == 0 { _ = heater.request(:start(:pause, pause_steps.ceil_div(6))) }
+  if at == pause_steps {
+    _ = heater.request(:start(:preheat, preheat_steps.ceil_div(6)))
+  }
+}
+
+test "PAUSE 1 and PREHEAT 1 in turn don't hide a fault, however fast they come" {
+  (fault, steps) = (each(Fault.all), each(1, 2, 6))
+  var heater = Heater()
+  heater.damage(fault)
+  for step in 0..404 * tank.steps_per_minute {
+    alternate(edit heater, step, steps, steps)
+    heater.step(household.demand(step))
+  }
+
+  expect alarms(heater) == [fault]
+}
+
+test "the upper element's heat doesn't hide the lower one's burnout, when they take turns" {
+  var heater = Heater()
+  _ = heater.request(:start(:preheat, 60))
+  rest(edit heater, 60)
+  heater.damage(:lower_element)
+  for step in 0..tank.steps_per_day {
+    alternate(edit heater, step, 80 * tank.steps_per_minute, tank.steps_per_minute)
+    heater.step(0)
+  }
+
+  expect alarms(heater) == [:lower_element]
+}
+
+test "PAUSE and PREHEAT in turn don't get a sound heater blamed" {
+  (pause_steps, preheat_steps) = (each(1, 6, 97), each(1, 6))
+  var heater = Heater()
+  for step in 0..2 * tank.steps_per_day {
+    alternate(edit heater, step, pause_steps, preheat_steps)
+    heater.step(household.demand(step))
+  }
+
+  expect alarms(heater) == []
 }

@@ -44,6 +44,11 @@ pub fn heat_at(temperature: Temperature) -> Heat {
 // Rounds down.
 pub fn temperature_of(heat: Heat) -> Temperature { inlet_temperature + heat / joules_per_tenth }
 
+// About how much a tank that holds this much heat loses to the room in a step.
+pub fn standby_joules(stored: Int) -> Int {
+  (stored - layer_count * heat_at(room_temperature)) / insulation
+}
+
 pub const new_tank_joules = layer_count * heat_at(new_tank_temperature)
 
 pub type Tank {
