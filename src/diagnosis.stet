@@ -10,20 +10,20 @@ const leak_alarm_ml = 1_000
 
 // The most heat that the thermometers can hide by rounding down. It's 80 kJ, which is more than an
 // element gives in a step, so no step can be judged alone.
-const rounding_joules = layer_count * joules_per_tenth
+pub const rounding_joules = layer_count * joules_per_tenth
 
 // How far off the estimate of a step's loss to the room can be.
 const standby_doubt_joules = 16
 
 pub type Diagnosis {
   pub readonly alarms: Set<Fault> = Set(),  // Each stays until the heater is repaired.
-  missing_ml: Int = 0,
+  pub readonly missing_ml: Int = 0,
 
   // These are running balances, in joules. They're kept through every step, whatever is switched
   // on, so that switching can't wipe them and one step's rounding cancels the next one's.
-  upper_shortfall: Size = 0,  // heat that the element should have given, and that hasn't shown
-  lower_shortfall: Size = 0,
-  surplus: Size = 0,  // heat that has shown, and that nothing was switched on to give
+  pub readonly upper_shortfall: Size = 0,  // heat that was due from it, and hasn't shown
+  pub readonly lower_shortfall: Size = 0,
+  pub readonly surplus: Size = 0,  // heat that has shown, and wasn't due
 }
 
 pub Diagnosis is Bytes { removed = ["trial"] }
@@ -48,7 +48,7 @@ pub fn Diagnosis.step(edit self, before: Readings, after: Readings, element: Ele
   if @surplus > rounding_joules { @alarms.add(:stuck_relay) }
 }
 
-data Estimate { least: Int, most: Int }
+pub data Estimate { least: Int, most: Int }
 
 // The heat that appeared in a step, whether it shows on the thermometers or has left the tank.
 // Without the second part, a shower would look like a burned-out element.
@@ -60,7 +60,7 @@ fn joules_gained(before: Readings, after: Readings) -> Estimate {
 
 // The heat that went to the taps, a leak and the room in a step. What leaked may have been the
 // cold water that had just come in.
-fn joules_gone(before: Readings, after: Readings) -> Estimate {
+pub fn joules_gone(before: Readings, after: Readings) -> Estimate {
   top = tank.heat_at(before.temperatures[layer_count - 1])
   bottom = tank.heat_at(before.temperatures[0])
   least_drawn = top * after.outflow / layer_ml

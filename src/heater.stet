@@ -1,6 +1,7 @@
 // The whole appliance: the tank, its controller, and the wiring and plumbing between them.
 import bytes { Bytes }
 import ./controller { Controller, Minimum }
+import ./diagnosis
 import ./faults { Fault, burnout_of }
 import ./requests { Answer, Request }
 import ./sensors
@@ -33,6 +34,8 @@ pub type Heater {
   // Whatever is broken, the tank trips at 85 degrees, and never reaches 86.
   claim @tank.layers.all(heat => heat < tank.heat_at(if @is_tripped { 860 } else { 850 }))
 
+  claim if @is_tripped { @controller.element is none }
+
   // The controller never acts on stale readings.
   claim @controller.readings.is_tripped == @is_tripped
   claim every at in 0..layer_count {
@@ -54,6 +57,16 @@ pub type Heater {
   claim if owes_hot_water(@controller) {
     holds_shower_water(@tank, @controller.minimum) or @controller.element is not none
   }
+
+  // **Alarms.** Only a part that's really broken is ever blamed.
+  claim every fault in @controller.diagnosis.alarms { @faults.has(fault) }
+
+  // That's because the books hold nothing against a sound part but the thermometers' rounding.
+  claim @faults.has(:leak) or @controller.diagnosis.missing_ml == 0
+  claim @faults.has(:upper_element) or @controller.diagnosis.upper_shortfall <= unseen_joules(@tank)
+  claim @faults.has(:lower_element) or @controller.diagnosis.lower_shortfall <= unseen_joules(@tank)
+  claim @faults.has(:stuck_relay)
+    or @controller.diagnosis.surplus <= diagnosis.rounding_joules - unseen_joules(@tank)
 
   // Nothing but time without a draw makes the house seem empty.
   claim every method except [step] {
@@ -77,6 +90,9 @@ fn holds_shower_water(water: Tank, liters: Minimum) -> Bool {
     >= liters * at_40_degrees
 }
 
+// The heat that the thermometers round away. This is for the claims.
+fn unseen_joules(water: Tank) -> Int { water.layers.sum(heat => heat % tank.joules_per_tenth) }
+
 // The thermometers round down, so they never show more usable water than there is.
 proof fn readings_are_cautious(water: Tank, readings: sensors.Readings, liters: Minimum) {
   require every at in 0..layer_count {
@@ -84,6 +100,15 @@ proof fn readings_are_cautious(water: Tank, readings: sensors.Readings, liters: 
   }
 
   claim if readings.usable_ml() >= liters * 1_000 { holds_shower_water(water, liters) }
+}
+
+proof fn readings_miss_only_rounding(water: Tank, readings: sensors.Readings) {
+  require every at in 0..layer_count {
+    readings.temperatures[at] == tank.temperature_of(water.layers[at])
+  }
+
+  claim water.layers.sum() == readings.stored_joules() + unseen_joules(water)
+  claim 0 <= unseen_joules(water) <= diagnosis.rounding_joules
 }
 
 // The thermostat only rests when the lower element's layer is at 50 degrees, and the layers above
@@ -143,6 +168,12 @@ pub fn Heater.step(edit self, demand: Demand) {
   @controller.step(sensors.read(@tank, outflow + leakage, outflow, @is_tripped))
   proof readings_are_cautious(@tank, @controller.readings, @controller.minimum)
   proof a_hot_tank_meets_any_minimum(@tank, @controller.minimum)
+
+  // What really left the tank is within the diagnosis's estimate.
+  proof readings_miss_only_rounding(old @tank, old @controller.readings)
+  proof readings_miss_only_rounding(@tank, @controller.readings)
+  spec gone = diagnosis.joules_gone(old @controller.readings, @controller.readings)
+  prove gone.least <= @tank.used + @tank.lost - old @tank.used - old @tank.lost <= gone.most
 }
 
 // How much of `demand` the mixing valve takes from the tank. The rest is cold water. It rounds

@@ -78,6 +78,8 @@ pub fn Tank.hottest(self) -> Heat { @layers[layer_count - 1] }
 // into the next.
 pub fn Tank.draw(edit self, flow: Flow) {
   claim @hottest() <= old @hottest()
+  claim @layers[0] <= old @layers[0]
+  claim @used == old @used + old @hottest() * flow / layer_ml
 
   var layers = @layers, from_below = 0
   for edit heat in layers {
@@ -93,6 +95,7 @@ pub fn Tank.draw(edit self, flow: Flow) {
 // Water leaks from the bottom layer, and cold water replaces it.
 pub fn Tank.leak(edit self, flow: Flow) {
   claim @hottest() == old @hottest()
+  claim @lost == old @lost + old @layers[0] * flow / layer_ml
 
   leaked = share(@layers[0], flow)
   @layers[0] -= leaked
@@ -102,6 +105,7 @@ pub fn Tank.leak(edit self, flow: Flow) {
 // Each layer moves one step toward the room's temperature.
 pub fn Tank.cool(edit self) {
   claim @hottest() <= max(old @hottest(), heat_at(room_temperature))
+  claim (@lost - old @lost - standby_joules(old @layers.sum())).abs() <= layer_count
 
   var layers = @layers, lost = 0
   for edit heat in layers {
