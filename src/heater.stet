@@ -1,4 +1,6 @@
 // The whole appliance: the tank, its controller, and the wiring and plumbing between them.
+part detection
+
 import bytes { Bytes }
 import ./controller { Controller, Minimum }
 import ./diagnosis
@@ -62,6 +64,7 @@ pub type Heater {
   claim every fault in @controller.diagnosis.alarms { @faults.has(fault) }
 
   // That's because the books hold nothing against a sound part but the thermometers' rounding.
+  claim @controller.diagnosis.missing_ml >= 0
   claim @faults.has(:leak) or @controller.diagnosis.missing_ml == 0
   claim @faults.has(:upper_element) or @controller.diagnosis.upper_shortfall <= unseen_joules(@tank)
   claim @faults.has(:lower_element) or @controller.diagnosis.lower_shortfall <= unseen_joules(@tank)
@@ -150,6 +153,19 @@ pub fn Heater.step(edit self, demand: Demand) {
       and not old @is_tripped
       and not @faults.has(burnout_of(on)) {
     @tank.heated == old @tank.heated + tank.element_joules
+  }
+
+  // A fault that shows adds to the evidence of it, which detection.stet follows to an alarm.
+  claim every fault: Fault {
+    if shows(old self, fault) {
+      evidence(self, fault) >= evidence(old self, fault) + 30_000
+        and (has_alarm(self, fault) or evidence(self, fault) <= diagnosis.rounding_joules)
+    }
+  }
+
+  claim if @faults.has(:leak) {
+    @controller.diagnosis.missing_ml == old @controller.diagnosis.missing_ml + 20
+      and (has_alarm(self, :leak) or @controller.diagnosis.missing_ml < 1_000)
   }
 
   // Any draw shows that someone is home.
