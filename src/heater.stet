@@ -5,7 +5,7 @@ import bytes { Bytes }
 import ./controller { Controller, Minimum }
 import ./diagnosis
 import ./faults { Fault, burnout_of }
-import ./requests { Answer, Request }
+import ./requests { Answer, EventKind, Obstacle, Request }
 import ./sensors
 import ./tank { Element, Tank, layer_count }
 
@@ -54,6 +54,16 @@ pub type Heater {
   // The utility gets what it was promised.
   claim if @controller.is_paused() { @controller.element is none }
 
+  // **Events.** None outlives an obstacle.
+  claim if @controller.event is some(event) {
+    not @is_tripped
+      and @controller.diagnosis.alarms.is_empty()
+      and (event.kind is :pause or @controller.vacation.steps_left == 0)
+  }
+
+  // Besides time and requests, only an obstacle changes one.
+  claim every method except [step, request] { carries_on(old self, self, 0) }
+
   // **Showers.** A household that drew water in the last day, and is short of it, has an element
   // switched on, unless the heater has tripped or has found its lower element burned out.
   claim if owes_hot_water(@controller) {
@@ -71,12 +81,45 @@ pub type Heater {
   claim @faults.has(:stuck_relay)
     or @controller.diagnosis.surplus <= diagnosis.rounding_joules - unseen_joules(@tank)
 
+  // **Vacations.** Only time and requests change one.
+  claim every method except [step, request] {
+    @controller.vacation.steps_left == old @controller.vacation.steps_left
+  }
+
   // Nothing but time without a draw makes the house seem empty.
   claim every method except [step] {
     @controller.vacation.quiet_steps == old @controller.vacation.quiet_steps
   }
 
 pub Heater is Bytes
+
+// What README.md lists as standing in the way of an event, apart from the controller's own test.
+spec fn stands_in_the_way(heater: Heater, obstacle: Obstacle, kind: EventKind) -> Bool {
+  controller = heater.controller
+  match obstacle {
+    :tripped => heater.is_tripped
+    :fault => not controller.diagnosis.alarms.is_empty()
+    :low_water => kind is :pause and controller.readings.usable_ml() < controller.minimum * 1_000
+    :vacation => kind is :preheat and controller.vacation.steps_left > 0
+  }
+}
+
+spec fn is_obstructed(heater: Heater, kind: EventKind) -> Bool {
+  Obstacle.all.any(obstacle => stands_in_the_way(heater, obstacle, kind))
+}
+
+// Whether the event that was under way has gone on for this many steps, or has ended for a true
+// reason, which is the one that's reported.
+spec fn carries_on(before: Heater, after: Heater, steps: Int) -> Bool {
+  (now, ending) = (after.controller.event, after.controller.last_ending)
+  was = before.controller.event else return now is none and ending == before.controller.last_ending
+  if steps > 0 and was.steps_left <= steps { return now is none and ending == :completed }
+  if is_obstructed(after, was.kind) {
+    now is none and ending is some(:stopped(cause)) and stands_in_the_way(after, cause, was.kind)
+  } else {
+    now is some(event) and event.kind == was.kind and event.steps_left == was.steps_left - steps
+  }
+}
 
 // This is for the claims.
 fn owes_hot_water(controller: Controller) -> Bool {
@@ -168,6 +211,11 @@ pub fn Heater.step(edit self, demand: Demand) {
       and (has_alarm(self, :leak) or @controller.diagnosis.missing_ml < 1_000)
   }
 
+  // An event goes on until its time is up or an obstacle arises, and a vacation until its time is
+  // up.
+  claim carries_on(old self, self, 1)
+  claim @controller.vacation.steps_left == max(old @controller.vacation.steps_left - 1, 0)
+
   // Any draw shows that someone is home.
   claim @controller.vacation.quiet_steps
     == if demand > 0 { 0 } else { old @controller.vacation.quiet_steps + 1 }
@@ -216,6 +264,22 @@ pub fn Heater.request(edit self, request: Request) -> Answer {
     @controller.event is some(event)
       and event.kind == kind
       and event.steps_left * tank.step_seconds == minutes * 60
+  }
+
+  // Only an event is ever declined, and only for an obstacle that's really there.
+  claim (result is :declined(_)) == (request is :start(kind, _) and is_obstructed(old self, kind))
+  claim if request is :start(kind, _) and result is :declined(obstacle) {
+    stands_in_the_way(self, obstacle, kind)
+  }
+
+  // RESUME ends an event. VACATION and HOME leave it to go on, unless they're an obstacle to it.
+  claim if request is :resume { @controller.event is none }
+  claim if request is :vacation(_) | :home { carries_on(old self, self, 0) }
+
+  claim @controller.vacation.steps_left * tank.step_seconds == match request {
+    :vacation(days) => days * 86_400
+    :home => 0
+    :start(_, _) | :resume => old @controller.vacation.steps_left * tank.step_seconds
   }
 
   @controller.request(request)

@@ -173,3 +173,18 @@ test "a heater that's reset without being mended trips again" {
   rest(edit heater, 300)
   expect heater.is_tripped
 }
+
+test "an event that meets no obstacle lasts to its last step, whatever else is done" {
+  (kind, minutes) = (each(EventKind.all), each(1, 1_440))
+  var heater = Heater()
+  expect heater.request(:start(kind, minutes)) == :accepted
+  for _ in 0..minutes * 6 {
+    heater.set_minimum(150)
+    heater.repair()
+    expect heater.press_reset() and heater.request(:home) == :accepted
+    expect heater.controller.event?.kind == kind and heater.controller.last_ending == none
+    heater.step(0)
+  }
+
+  expect heater.controller.event == none and heater.controller.last_ending == :completed
+}
