@@ -32,6 +32,21 @@ pub fn Controller.is_paused(self) -> Bool { @event?.kind == :pause }
 
 // Takes the readings at the end of a step.
 pub fn Controller.step(edit self, readings: Readings) {
+  claim carries_on(old self, self, 1)
+  claim @vacation.steps_left == max(old @vacation.steps_left - 1, 0)
+  claim if @event is some(event) { not is_obstructed(self, event.kind) }
+  claim @vacation.quiet_steps
+    == if readings.outflow > 0 { 0 } else { old @vacation.quiet_steps + 1 }
+  claim diagnosis.books_follow_the_readings(
+    old @diagnosis,
+    @diagnosis,
+    diagnosis.joules_gained(old @readings, readings),
+    readings,
+    old @element,
+  )
+  claim diagnosis.alarms_follow_the_books(old @diagnosis, @diagnosis)
+  claim identical(@readings, readings)
+
   @diagnosis.step(@readings, readings, @element)
   @readings = readings
   @vacation.step(is_drawing: readings.outflow > 0)
@@ -115,4 +130,33 @@ fn Controller.is_short_of_water(self) -> Bool { @readings.usable_ml() < @minimum
 
 fn Controller.end_event(edit self, ending: Ending) {
   if @event.take() is not none { @last_ending = ending }
+}
+
+// ## Words for the claims
+
+// The obstacles as README.md lists them. This is kept apart from `obstacle_to`, which it checks.
+pub spec fn stands_in_the_way(controller: Controller, obstacle: Obstacle, kind: EventKind) -> Bool {
+  match obstacle {
+    :tripped => controller.readings.is_tripped
+    :fault => not controller.diagnosis.alarms.is_empty()
+    :low_water => kind is :pause and controller.readings.usable_ml() < controller.minimum * 1_000
+    :vacation => kind is :preheat and controller.vacation.steps_left > 0
+  }
+}
+
+pub spec fn is_obstructed(controller: Controller, kind: EventKind) -> Bool {
+  Obstacle.all.any(obstacle => stands_in_the_way(controller, obstacle, kind))
+}
+
+// Whether the event that was under way has gone on for this many steps, or has ended for a true
+// reason, which is the one that's reported.
+pub spec fn carries_on(before: Controller, after: Controller, steps: Int) -> Bool {
+  (now, ending) = (after.event, after.last_ending)
+  was = before.event else return now is none and ending == before.last_ending
+  if steps > 0 and was.steps_left <= steps { return now is none and ending == :completed }
+  if is_obstructed(after, was.kind) {
+    now is none and ending is some(:stopped(cause)) and stands_in_the_way(after, cause, was.kind)
+  } else {
+    now is some(event) and event.kind == was.kind and event.steps_left == was.steps_left - steps
+  }
 }

@@ -32,6 +32,9 @@ pub fn Diagnosis.new() -> Diagnosis { Diagnosis {} }
 
 // Takes the readings at both ends of a step, and the element that was switched on during it.
 pub fn Diagnosis.step(edit self, before: Readings, after: Readings, element: Element?) {
+  claim books_follow_the_readings(old self, self, joules_gained(before, after), after, element)
+  claim alarms_follow_the_books(old self, self)
+
   @missing_ml += after.missing_ml()
   if @missing_ml >= leak_alarm_ml { @alarms.add(:leak) }
 
@@ -52,7 +55,7 @@ pub data Estimate { least: Int, most: Int }
 
 // The heat that appeared in a step, whether it shows on the thermometers or has left the tank.
 // Without the second part, a shower would look like a burned-out element.
-fn joules_gained(before: Readings, after: Readings) -> Estimate {
+pub fn joules_gained(before: Readings, after: Readings) -> Estimate {
   shown = after.stored_joules() - before.stored_joules()
   gone = joules_gone(before, after)
   Estimate { least: shown + gone.least, most: shown + gone.most }
@@ -60,7 +63,7 @@ fn joules_gained(before: Readings, after: Readings) -> Estimate {
 
 // The heat that went to the taps, a leak and the room in a step. What leaked may have been the
 // cold water that had just come in.
-pub fn joules_gone(before: Readings, after: Readings) -> Estimate {
+fn joules_gone(before: Readings, after: Readings) -> Estimate {
   top = tank.heat_at(before.temperatures[layer_count - 1])
   bottom = tank.heat_at(before.temperatures[0])
   least_drawn = top * after.outflow / layer_ml
@@ -71,4 +74,33 @@ pub fn joules_gone(before: Readings, after: Readings) -> Estimate {
     least: least_drawn + standby - standby_doubt_joules,
     most: most_drawn + most_leaked + standby + standby_doubt_joules,
   }
+}
+
+// ## Words for the claims
+// These only restate a step, so that the heater's proofs needn't look inside it.
+
+pub spec fn books_follow_the_readings(
+  was: Diagnosis,
+  now: Diagnosis,
+  gained: Estimate,
+  readings: Readings,
+  element: Element?,
+) -> Bool {
+  upper_due = if element == :upper { element_joules } else { 0 }
+  lower_due = if element == :lower { element_joules } else { 0 }
+  now.missing_ml == was.missing_ml + readings.missing_ml()
+    and now.upper_shortfall == max(was.upper_shortfall + upper_due - gained.most, 0)
+    and now.lower_shortfall == max(was.lower_shortfall + lower_due - gained.most, 0)
+    and now.surplus == max(was.surplus + gained.least - upper_due - lower_due, 0)
+}
+
+// Whether the alarms are the earlier ones, and those whose balance is now over its limit.
+pub spec fn alarms_follow_the_books(was: Diagnosis, now: Diagnosis) -> Bool {
+  now.alarms.has(:leak) == (was.alarms.has(:leak) or now.missing_ml >= leak_alarm_ml)
+    and now.alarms.has(:upper_element)
+      == (was.alarms.has(:upper_element) or now.upper_shortfall > rounding_joules)
+    and now.alarms.has(:lower_element)
+      == (was.alarms.has(:lower_element) or now.lower_shortfall > rounding_joules)
+    and now.alarms.has(:stuck_relay)
+      == (was.alarms.has(:stuck_relay) or now.surplus > rounding_joules)
 }

@@ -2,10 +2,10 @@
 part detection
 
 import bytes { Bytes }
-import ./controller { Controller, Minimum }
+import ./controller { Controller, Minimum, carries_on, is_obstructed, stands_in_the_way }
 import ./diagnosis
 import ./faults { Fault, burnout_of }
-import ./requests { Answer, EventKind, Obstacle, Request }
+import ./requests { Answer, Request }
 import ./sensors
 import ./tank { Element, Tank, layer_count }
 
@@ -62,7 +62,7 @@ pub type Heater {
   }
 
   // Besides time and requests, only an obstacle changes one.
-  claim every method except [step, request] { carries_on(old self, self, 0) }
+  claim every method except [step, request] { carries_on(old @controller, @controller, 0) }
 
   // **Showers.** A household that drew water in the last day, and is short of it, has an element
   // switched on, unless the heater has tripped or has found its lower element burned out.
@@ -92,34 +92,6 @@ pub type Heater {
   }
 
 pub Heater is Bytes
-
-// What README.md lists as standing in the way of an event, apart from the controller's own test.
-spec fn stands_in_the_way(heater: Heater, obstacle: Obstacle, kind: EventKind) -> Bool {
-  controller = heater.controller
-  match obstacle {
-    :tripped => heater.is_tripped
-    :fault => not controller.diagnosis.alarms.is_empty()
-    :low_water => kind is :pause and controller.readings.usable_ml() < controller.minimum * 1_000
-    :vacation => kind is :preheat and controller.vacation.steps_left > 0
-  }
-}
-
-spec fn is_obstructed(heater: Heater, kind: EventKind) -> Bool {
-  Obstacle.all.any(obstacle => stands_in_the_way(heater, obstacle, kind))
-}
-
-// Whether the event that was under way has gone on for this many steps, or has ended for a true
-// reason, which is the one that's reported.
-spec fn carries_on(before: Heater, after: Heater, steps: Int) -> Bool {
-  (now, ending) = (after.controller.event, after.controller.last_ending)
-  was = before.controller.event else return now is none and ending == before.controller.last_ending
-  if steps > 0 and was.steps_left <= steps { return now is none and ending == :completed }
-  if is_obstructed(after, was.kind) {
-    now is none and ending is some(:stopped(cause)) and stands_in_the_way(after, cause, was.kind)
-  } else {
-    now is some(event) and event.kind == was.kind and event.steps_left == was.steps_left - steps
-  }
-}
 
 // This is for the claims.
 fn owes_hot_water(controller: Controller) -> Bool {
@@ -155,6 +127,35 @@ proof fn readings_miss_only_rounding(water: Tank, readings: sensors.Readings) {
 
   claim water.layers.sum() == readings.stored_joules() + unseen_joules(water)
   claim 0 <= unseen_joules(water) <= diagnosis.rounding_joules
+}
+
+// Apart from rounding, the heat that a step really gave is within the diagnosis's estimate.
+proof fn the_gain_is_estimated_closely(
+  was: Tank,
+  now: Tank,
+  before: sensors.Readings,
+  after: sensors.Readings,
+) {
+  require every at in 0..layer_count {
+    before.temperatures[at] == tank.temperature_of(was.layers[at])
+  }
+
+  require every at in 0..layer_count {
+    after.temperatures[at] == tank.temperature_of(now.layers[at])
+  }
+
+  require after.missing_ml() == 0 or after.missing_ml() == leak_flow
+  require tank.has_lost_a_step(was, now, after.outflow, after.missing_ml())
+
+  spec gained = diagnosis.joules_gained(before, after)
+  claim gained.least
+    <= now.heated - was.heated + unseen_joules(was) - unseen_joules(now)
+    <= gained.most
+  claim gained.most <= gained.least + 15_000
+  claim 0 <= unseen_joules(now) <= diagnosis.rounding_joules
+
+  readings_miss_only_rounding(was, before)
+  readings_miss_only_rounding(now, after)
 }
 
 // The thermostat only rests when the lower element's layer is at 50 degrees, and the layers above
@@ -204,6 +205,8 @@ pub fn Heater.step(edit self, demand: Demand) {
       evidence(self, fault) >= evidence(old self, fault) + 30_000
         and (has_alarm(self, fault) or evidence(self, fault) <= diagnosis.rounding_joules)
     }
+  } by {
+    cases fault
   }
 
   claim if @faults.has(:leak) {
@@ -213,36 +216,42 @@ pub fn Heater.step(edit self, demand: Demand) {
 
   // An event goes on until its time is up or an obstacle arises, and a vacation until its time is
   // up.
-  claim carries_on(old self, self, 1)
+  claim carries_on(old @controller, @controller, 1)
   claim @controller.vacation.steps_left == max(old @controller.vacation.steps_left - 1, 0)
 
   // Any draw shows that someone is home.
   claim @controller.vacation.quiet_steps
     == if demand > 0 { 0 } else { old @controller.vacation.quiet_steps + 1 }
 
-  powered = @powered()
   outflow = hot_share(demand, @tank)
   leakage = if @faults.has(:leak) { leak_flow } else { 0 }
-  @tank.draw(outflow)
-  @tank.leak(leakage)
-  @tank.cool()
-  if powered is some(element) and not @faults.has(burnout_of(element)) { @tank.heat(element) }
+  @tank.step(outflow, leakage, @heating())
   if @tank.hottest() >= tank.heat_at(trip_temperature) { @is_tripped = true }
 
-  @controller.step(sensors.read(@tank, outflow + leakage, outflow, @is_tripped))
+  readings = sensors.read(@tank, outflow + leakage, outflow, @is_tripped)
+  proof the_gain_is_estimated_closely(old @tank, @tank, @controller.readings, readings)
+  @controller.step(readings)
   proof readings_are_cautious(@tank, @controller.readings, @controller.minimum)
   proof a_hot_tank_meets_any_minimum(@tank, @controller.minimum)
+  spec alarms = @controller.diagnosis.alarms
+  prove every fault: Fault {
+    if alarms.has(fault) { @faults.has(fault) }
+  } by {
+    cases fault
+  }
+}
 
-  // What really left the tank is within the diagnosis's estimate.
-  proof readings_miss_only_rounding(old @tank, old @controller.readings)
-  proof readings_miss_only_rounding(@tank, @controller.readings)
-  spec gone = diagnosis.joules_gone(old @controller.readings, @controller.readings)
-  prove gone.least <= @tank.used + @tank.lost - old @tank.used - old @tank.lost <= gone.most
+// The element that has power and hasn't burned out.
+fn Heater.heating(self) -> Element? {
+  element = try @powered()
+  if @faults.has(burnout_of(element)) { none } else { element }
 }
 
 // How much of `demand` the mixing valve takes from the tank. The rest is cold water. It rounds
 // up, so that even a trickle shows on the meter.
 fn hot_share(demand: Demand, water: Tank) -> Demand {
+  claim (result > 0) == (demand > 0)
+
   wanted = tank.heat_at(sensors.shower_temperature)
   if water.hottest() <= wanted { demand } else { (demand * wanted).ceil_div(water.hottest()) }
 }
@@ -267,14 +276,15 @@ pub fn Heater.request(edit self, request: Request) -> Answer {
   }
 
   // Only an event is ever declined, and only for an obstacle that's really there.
-  claim (result is :declined(_)) == (request is :start(kind, _) and is_obstructed(old self, kind))
+  claim (result is :declined(_))
+    == (request is :start(kind, _) and is_obstructed(old @controller, kind))
   claim if request is :start(kind, _) and result is :declined(obstacle) {
-    stands_in_the_way(self, obstacle, kind)
+    stands_in_the_way(@controller, obstacle, kind)
   }
 
   // RESUME ends an event. VACATION and HOME leave it to go on, unless they're an obstacle to it.
   claim if request is :resume { @controller.event is none }
-  claim if request is :vacation(_) | :home { carries_on(old self, self, 0) }
+  claim if request is :vacation(_) | :home { carries_on(old @controller, @controller, 0) }
 
   claim @controller.vacation.steps_left * tank.step_seconds == match request {
     :vacation(days) => days * 86_400

@@ -1,5 +1,6 @@
 import ./helpers { rest, shower, usable_liters }
 import ./household
+import ./requests { EventKind }
 
 test "the mixing valve takes two thirds of a shower from a tank at 55 degrees" {
   expect hot_share(1_500, Tank.new()) == 1_000

@@ -74,6 +74,30 @@ pub fn Tank.new() -> Tank {
 // The heat of the top layer, which the taps draw from.
 pub fn Tank.hottest(self) -> Heat { @layers[layer_count - 1] }
 
+// Runs for one step, with these flows and at most one element.
+pub fn Tank.step(edit self, outflow: Flow, leakage: Flow, heating: Element?) {
+  require @hottest() + element_joules <= boiling_heat
+  spec given = if heating is none { 0 } else { element_joules }
+  claim @heated == old @heated + given
+  claim @hottest() <= max(old @hottest(), heat_at(room_temperature)) + given
+  claim has_lost_a_step(old self, self, outflow, leakage)
+
+  @draw(outflow)
+  @leak(leakage)
+  prove 0 <= @lost - old @lost <= old @layers[0] * leakage / layer_ml
+  spec uncooled = @layers.sum()
+  @cool()
+  prove uncooled - 2_000 <= @layers.sum() <= uncooled + 2_000
+  if heating is some(element) { @heat(element) }
+}
+
+// Whether the heat that has left is what these flows and the room take in a step.
+pub spec fn has_lost_a_step(was: Tank, now: Tank, outflow: Int, leakage: Int) -> Bool {
+  leaked = now.lost - was.lost - standby_joules(now.layers.sum())
+  now.used == was.used + was.hottest() * outflow / layer_ml
+    and -14 <= leaked <= was.layers[0] * leakage / layer_ml + 14
+}
+
 // Hot water leaves at the top, and the cold water that replaces it pushes part of each layer up
 // into the next.
 pub fn Tank.draw(edit self, flow: Flow) {
