@@ -12,6 +12,9 @@
 - **Should a pause end ahead of the minimum?** It ends when the water falls below it, as SPEC.md
   says, and doesn't look ahead. A shower draws heat four times as fast as an element gives it, so the
   minimum is a reserve that showers can then use up.
+- **Should the upper element run hotter when the lower one has burned out?** Here it keeps to 55 °C,
+  which makes 85 to 97 liters. So a household with a higher minimum, such as the 100 that it starts
+  with, stays short until the repair.
 
 ## Rules that must always hold
 1. A pause never goes on while we have less hot water than our minimum. It's declined, or it ends.

@@ -40,6 +40,15 @@ test "the upper element keeps the top hot when the lower one has burned out" {
   expect alarms(heater) == [:lower_element] and usable_liters(heater) is 90..=100
 }
 
+test "no request keeps the upper element from heating when the lower one has burned out" {
+  var heater = Heater()
+  heater.damage(:lower_element)
+  shower(edit heater, 60)
+  _ = heater.request(each(:start(:pause, 600), :start(:preheat, 600), :vacation(7), :resume))
+  rest(edit heater, 45)
+  expect alarms(heater) == [:lower_element] and usable_liters(heater) is 90..=100
+}
+
 test "a stuck relay is found long before the tank overheats" {
   var heater = Heater()
   heater.damage(:stuck_relay)

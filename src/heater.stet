@@ -51,8 +51,11 @@ pub type Heater {
   }
   claim if @controller.is_paused() { holds_shower_water(@tank, @controller.minimum) }
 
-  // The utility gets what it was promised.
+  // The utility gets what it was promised. A preheat only rests once the tank is at 65 degrees.
   claim if @controller.is_paused() { @controller.element is none }
+  claim if @controller.event?.kind == :preheat {
+    @controller.element is not none or @tank.layers[1] >= tank.heat_at(650)
+  }
 
   // **Events.** None outlives an obstacle.
   claim if @controller.event is some(event) {
@@ -69,6 +72,16 @@ pub type Heater {
   claim if owes_hot_water(@controller) {
     holds_shower_water(@tank, @controller.minimum) or @controller.element is not none
   }
+
+  // With only the upper element left, that one is on until all the water it can reach is at 50
+  // degrees, which makes 85 liters for showers. That may be less than the minimum.
+  claim if relies_on_upper(@controller) {
+    @controller.element == :upper
+      or (@tank.layers[8] >= tank.heat_at(500) and holds_shower_water(@tank, 85))
+  }
+
+  // An element that has been found burned out is never the one that's on.
+  claim if @controller.element is some(on) { not @controller.diagnosis.alarms.has(burnout_of(on)) }
 
   // **Alarms.** Only a part that's really broken is ever blamed.
   claim every fault in @controller.diagnosis.alarms { @faults.has(fault) }
@@ -93,11 +106,18 @@ pub type Heater {
 
 pub Heater is Bytes
 
-// This is for the claims.
+// These two are for the claims.
 fn owes_hot_water(controller: Controller) -> Bool {
   controller.vacation.quiet_steps < tank.steps_per_day
     and not controller.readings.is_tripped
     and not controller.diagnosis.alarms.has(:lower_element)
+}
+
+fn relies_on_upper(controller: Controller) -> Bool {
+  controller.vacation.quiet_steps < tank.steps_per_day
+    and not controller.readings.is_tripped
+    and controller.diagnosis.alarms.has(:lower_element)
+    and not controller.diagnosis.alarms.has(:upper_element)
 }
 
 // Whether the layers that are at 40 degrees or more have the heat for this many liters at 40. A
@@ -163,6 +183,12 @@ proof fn the_gain_is_estimated_closely(
 proof fn a_hot_tank_meets_any_minimum(water: Tank, liters: Minimum) {
   claim if tank.temperature_of(water.layers[Element.lower.layer]) >= 500 {
     holds_shower_water(water, liters)
+  }
+}
+
+proof fn a_hot_top_makes_85_liters(water: Tank) {
+  claim if tank.temperature_of(water.layers[Element.upper.layer]) >= 500 {
+    holds_shower_water(water, 85)
   }
 }
 
@@ -233,6 +259,7 @@ pub fn Heater.step(edit self, demand: Demand) {
   @controller.step(readings)
   proof readings_are_cautious(@tank, @controller.readings, @controller.minimum)
   proof a_hot_tank_meets_any_minimum(@tank, @controller.minimum)
+  proof a_hot_top_makes_85_liters(@tank)
   spec alarms = @controller.diagnosis.alarms
   prove every fault: Fault {
     if alarms.has(fault) { @faults.has(fault) }

@@ -35,6 +35,13 @@ fn check(heater: Heater) {
     expect heater.powered() is not none
   }
 
+  // The upper element alone is good for 85 liters.
+  alarms = heater.controller.diagnosis.alarms
+  has_only_upper = alarms.has(:lower_element) and not heater.faults.has(:upper_element)
+  if has_only_upper and is_home and not heater.is_tripped and shower_liters(heater) < 85.0 {
+    expect heater.powered() == :upper
+  }
+
   expect heater.tank.layers.all(heat => heat < 76 * 66_980)  // That's 86 degrees.
   expect heater.controller.diagnosis.alarms.all(fault => heater.faults.has(fault))
 }
@@ -79,6 +86,13 @@ test "the rules hold whatever happens to a heater" (happenings: List<Happening>)
 test "the rules hold whatever happens after a trip" (happenings: List<Happening>) {
   overheating: List<Happening> = [:damage(:stuck_relay), :rest(180)]
   _ = live(overheating + happenings)
+}
+
+test "the rules hold whatever happens after the lower element burns out" (
+  happenings: List<Happening>,
+) {
+  burnout: List<Happening> = [:damage(:lower_element), :shower(240)]
+  _ = live(burnout + happenings)
 }
 
 test "a sound heater raises no alarm and never trips" (happenings: List<Happening>) {

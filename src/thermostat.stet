@@ -21,6 +21,11 @@ pub fn choose(
     readings.at(:lower) >= target - deadband
   }
 
+  claim if result is some(element) { not alarms.has(burnout_of(element)) }
+  claim if readings.at(:upper) < target - deadband and not alarms.has(:upper_element) {
+    result == :upper
+  }
+
   for element in [Element.upper, Element.lower] {
     if alarms.has(burnout_of(element)) { continue }
     threshold = if running == element { target } else { target - deadband }
