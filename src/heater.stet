@@ -1,5 +1,5 @@
 // The whole appliance: the tank, its controller, and the wiring and plumbing between them.
-part detection
+part detection, heater_lemmas
 
 import bytes { Bytes }
 import ./controller { Controller, Minimum, carries_on, is_obstructed, stands_in_the_way }
@@ -130,67 +130,6 @@ fn holds_shower_water(water: Tank, liters: Minimum) -> Bool {
 
 // The heat that the thermometers round away. This is for the claims.
 fn unseen_joules(water: Tank) -> Int { water.layers.sum(heat => heat % tank.joules_per_tenth) }
-
-// The thermometers round down, so they never show more usable water than there is.
-proof fn readings_are_cautious(water: Tank, readings: sensors.Readings, liters: Minimum) {
-  require every at in 0..layer_count {
-    readings.temperatures[at] == tank.temperature_of(water.layers[at])
-  }
-
-  claim if readings.usable_ml() >= liters * 1_000 { holds_shower_water(water, liters) }
-}
-
-proof fn readings_miss_only_rounding(water: Tank, readings: sensors.Readings) {
-  require every at in 0..layer_count {
-    readings.temperatures[at] == tank.temperature_of(water.layers[at])
-  }
-
-  claim water.layers.sum() == readings.stored_joules() + unseen_joules(water)
-  claim 0 <= unseen_joules(water) <= diagnosis.rounding_joules
-}
-
-// Apart from rounding, the heat that a step really gave is within the diagnosis's estimate.
-proof fn the_gain_is_estimated_closely(
-  was: Tank,
-  now: Tank,
-  before: sensors.Readings,
-  after: sensors.Readings,
-) {
-  require every at in 0..layer_count {
-    before.temperatures[at] == tank.temperature_of(was.layers[at])
-  }
-
-  require every at in 0..layer_count {
-    after.temperatures[at] == tank.temperature_of(now.layers[at])
-  }
-
-  require after.missing_ml() == 0 or after.missing_ml() == leak_flow
-  require tank.has_lost_a_step(was, now, after.outflow, after.missing_ml())
-
-  spec gained = diagnosis.joules_gained(before, after)
-  claim gained.least
-    <= now.heated - was.heated + unseen_joules(was) - unseen_joules(now)
-    <= gained.most
-  claim gained.most <= gained.least + 15_000
-  claim 0 <= unseen_joules(now) <= diagnosis.rounding_joules
-
-  readings_miss_only_rounding(was, before)
-  readings_miss_only_rounding(now, after)
-}
-
-// The thermostat only rests when the lower element's layer is at 50 degrees, and the layers above
-// that are no cooler.
-proof fn a_hot_tank_meets_any_minimum(water: Tank, liters: Minimum) {
-  claim if tank.temperature_of(water.layers[Element.lower.layer]) >= 500 {
-    holds_shower_water(water, liters)
-  }
-}
-
-proof fn a_hot_top_makes_85_liters(water: Tank) {
-  claim if tank.temperature_of(water.layers[Element.upper.layer]) >= 500 {
-    holds_shower_water(water, 85)
-  }
-}
 
 pub fn Heater.new() -> Heater {
   water = Tank.new()
