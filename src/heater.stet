@@ -35,8 +35,12 @@ pub type Heater {
 
   // Whatever is broken, the tank trips at 85 degrees, and never reaches 86.
   claim @tank.layers.all(heat => heat < tank.heat_at(if @is_tripped { 860 } else { 850 }))
-
   claim if @is_tripped { @controller.element is none }
+
+  // Nothing else trips it.
+  claim every method {
+    if @is_tripped and not old @is_tripped { @tank.hottest() >= tank.heat_at(850) }
+  }
 
   // The controller never acts on stale readings.
   claim @controller.readings.is_tripped == @is_tripped
@@ -267,6 +271,11 @@ pub fn Heater.set_minimum(edit self, minimum: Minimum) { @controller.set_minimum
 
 // Returns false if the tank is still too hot for the cutoff to close.
 pub fn Heater.press_reset(edit self) -> Bool {
+  // It works exactly when the whole tank is below 75 degrees.
+  claim @is_tripped == (old @is_tripped and @tank.layers.any(heat => heat >= tank.heat_at(750)))
+  claim result == not @is_tripped
+  claim if not result { identical(self, old self) }
+
   if not @is_tripped { return true }
   if @tank.hottest() >= tank.heat_at(reset_temperature) { return false }
   @is_tripped = false

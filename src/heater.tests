@@ -189,3 +189,15 @@ test "an event that meets no obstacle lasts to its last step, whatever else is d
 
   expect heater.controller.event == none and heater.controller.last_ending == :completed
 }
+
+test "the reset button works in the very step that the tank cools below 75 degrees" {
+  var heater = Heater()
+  heater.damage(:stuck_relay)
+  while not heater.is_tripped { heater.step(0) }
+  while tank.temperature_of(heater.tank.hottest()) >= 750 {
+    expect not heater.press_reset() and heater.is_tripped
+    heater.step(0)
+  }
+
+  expect heater.press_reset() and not heater.is_tripped
+}
