@@ -243,6 +243,7 @@ pub fn Heater.request(edit self, request: Request) -> Answer {
     @controller.event is some(event)
       and event.kind == kind
       and event.steps_left * tank.step_seconds == minutes * 60
+      and @controller.events_started == old @controller.events_started + 1
   }
 
   // Only an event is ever declined, and only for an obstacle that's really there.

@@ -263,3 +263,59 @@ test "a watching caller is told when its pause is ended, however long it has bee
     expect ending.contains(" ended=low_water ") and ending == "NOTICE {ask("STATUS")[3..]}\n"
   })
 }
+
+fn start_watching() {
+  sign_in("watcher")
+  expect send("watcher", "WATCH").starts_with("OK ")
+}
+
+// The watcher has been sent just one notice, which is the status and has this field.
+fn expect_notice(field: Str) {
+  notice = receive("watcher")
+  expect notice == "NOTICE {ask("STATUS")[3..]}\n"
+  expect notice.words().has(field)
+}
+
+fn press(actions: [Str]) {
+  for words in actions { expect at_panel(words).starts_with("OK") }
+}
+
+test "a watcher is told of each phase of a vacation" {
+  with_server(() => {
+    press(["AWAY"])
+    start_watching()
+    expect ask("VACATION 2") == "OK"
+    expect_notice("vacation=waiting")
+    for (hours, phase) in [(24, "cooling"), (18, "rewarming"), (6, "off")] {
+      press(["ADVANCE {hours * 60 - 1}"])
+      expect receive("watcher") == ""
+      press(["ADVANCE 1"])
+      expect_notice("vacation={phase}")
+    }
+  })
+}
+
+test "a watcher is told of an alarm, a trip, a repair and a reset, each by itself" {
+  with_server(() => {
+    start_watching()
+    press(["BREAK stuck_relay", "ADVANCE 5"])
+    expect_notice("alarms=stuck_relay")
+    press(["ADVANCE 175"])
+    expect_notice("tripped=yes")
+    press(["REPAIR"])
+    expect_notice("alarms=none")
+    press(["TAP 600", "ADVANCE 60", "RESET"])
+    expect_notice("tripped=no")
+  })
+}
+
+test "a watcher is told when another caller's event replaces one, and when that runs out" {
+  with_server(() => {
+    expect ask("PAUSE 60") == "OK"
+    start_watching()
+    expect ask("PREHEAT 60") == "OK"
+    expect_notice("event=preheat")
+    press(["ADVANCE 60"])
+    expect_notice("ended=completed")
+  })
+}

@@ -30,6 +30,17 @@ pub fn headline(heater: Heater) -> Headline {
   }
 }
 
+// A watcher can't miss a change to any of these.
+pub proof fn the_headline_shows_each_change(was: Heater, now: Heater) {
+  require headline(was) == headline(now)
+
+  claim was.is_tripped == now.is_tripped
+  claim was.controller.vacation.phase() == now.controller.vacation.phase()
+  claim was.controller.diagnosis.alarms == now.controller.diagnosis.alarms
+  claim (was.controller.event is none) == (now.controller.event is none)
+  claim was.controller.events_started == now.controller.events_started
+}
+
 pub fn status(state: State) -> Text {
   heater = state.heater
   controller = heater.controller
