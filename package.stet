@@ -7,6 +7,12 @@ limits src/main.stet
   may edit $--data, data
   may connect to ./panel.sock, $--socket
 
-  // Remote callers can't reach the reset button.
+  // Remote callers can't reach what's on the panel.
   only src/panel may use src/heater.Heater.press_reset
+  only src/panel may use src/heater.Heater.set_minimum
+  only src/panel may use src/heater.Heater.repair
+  only src/panel may use src/heater.Heater.damage
   only src/main may use src/panel.stet
+
+  // Nor can they get a new heater, which would have no alarms and the first minimum.
+  only src/state may use src/heater.Heater.new, src/state.State.new

@@ -98,6 +98,14 @@ pub type Heater {
   claim @faults.has(:stuck_relay)
     or @controller.diagnosis.surplus <= diagnosis.rounding_joules - unseen_joules(@tank)
 
+  // **The panel.** package.stet keeps these three methods to the panel's code, and no other
+  // method does their jobs.
+  claim every method except [set_minimum] { @controller.minimum == old @controller.minimum }
+  claim every method except [damage, repair] { identical(@faults, old @faults) }
+  claim every method except [repair] {
+    Fault.all.all(fault => has_alarm(self, fault) or not has_alarm(old self, fault))
+  }
+
   // **Vacations.** Only time and requests change one.
   claim every method except [step, request] {
     @controller.vacation.steps_left == old @controller.vacation.steps_left
@@ -268,7 +276,11 @@ pub fn Heater.request(edit self, request: Request) -> Answer {
 
 // ## What can only be done at the heater
 
-pub fn Heater.set_minimum(edit self, minimum: Minimum) { @controller.set_minimum(minimum) }
+pub fn Heater.set_minimum(edit self, minimum: Minimum) {
+  claim @controller.minimum == minimum
+
+  @controller.set_minimum(minimum)
+}
 
 // Returns false if the tank is still too hot for the cutoff to close.
 pub fn Heater.press_reset(edit self) -> Bool {
@@ -289,6 +301,8 @@ pub fn Heater.damage(edit self, fault: Fault) { @faults.add(fault) }
 
 // Mends every fault. A trip still needs the button.
 pub fn Heater.repair(edit self) {
+  claim @faults.is_empty() and @controller.diagnosis.alarms.is_empty()
+
   @faults = Set()
   @controller.clear_alarms()
 }

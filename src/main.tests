@@ -319,3 +319,17 @@ test "a watcher is told when another caller's event replaces one, and when that 
     expect_notice("ended=completed")
   })
 }
+
+test "no remote command or power cut changes the minimum or clears an alarm" {
+  with_server(() => {
+    press(["MINIMUM 150", "BREAK leak", "ADVANCE 10"])
+    for line in ["MINIMUM 0", "REPAIR", "PAUSE 5", "PREHEAT 5", "RESUME", "VACATION 1", "HOME"] {
+      _ = ask(line)
+      expect status("minimum_l") == "150" and status("alarms") == "leak"
+    }
+
+    power_loss()
+    start([])
+    expect status("minimum_l") == "150" and status("alarms") == "leak"
+  })
+}

@@ -4,6 +4,7 @@ import server/auth_throttle
 import server/config
 import server/listener
 import server/rules
+import ./heater { Heater }
 import ./protocol { max_line_size }
 import ./report
 import ./requests { Request }
@@ -16,6 +17,12 @@ pub const options: listener.Options = listener.Options {
 }
 
 pub fn handle_connection(edit connection: listener.Connection, tokens: config.Tokens) {
+  // package.stet only limits direct calls, so this rules out reaching them through a helper.
+  claim never uses Heater.press_reset
+  claim never uses Heater.set_minimum
+  claim never uses Heater.repair
+  claim never uses Heater.damage
+
   if not sign_in(edit connection, tokens) { return }
 
   var shown: report.Headline? = none  // what a watching caller was last told
