@@ -164,6 +164,27 @@ test "whatever fails, a request that was accepted is kept" {
   })
 }
 
+test "whatever fails, each kind of request that was accepted outlasts a power cut" {
+  (line, name, before, after) = each(
+    ("PAUSE 5", "event_left_s", "3600", "300"),
+    ("RESUME", "event", "pause", "none"),
+    ("VACATION 1", "vacation_left_s", "172800", "86400"),
+    ("HOME", "vacation", "waiting", "off"),
+    ("PREHEAT 5", "event", "pause", "preheat"),
+  )
+  with_server(() => {
+    expect ask("PAUSE 60") == "OK"
+    if name.starts_with("vacation") { expect ask("VACATION 2") == "OK" }
+    sign_in("utility")
+    reply = simulate(() => send("utility", line))
+    power_loss()
+    start([])
+    if reply == "OK" { expect status(name) == after }
+    if reply == "ERR try_later" { expect status(name) == before }
+    expect status(name) == before or status(name) == after
+  })
+}
+
 test "the panel changes the heater that callers see, and its exit code says whether it did" {
   with_server(() => {
     expect at_panel("MINIMUM 150").contains(" minimum_l=150 ")

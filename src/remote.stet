@@ -4,6 +4,7 @@ import server/auth_throttle
 import server/config
 import server/listener
 import server/rules
+import server/saved_state
 import ./heater { Heater }
 import ./protocol { max_line_size }
 import ./report
@@ -17,6 +18,13 @@ pub const options: listener.Options = listener.Options {
 }
 
 pub fn handle_connection(edit connection: listener.Connection, tokens: config.Tokens) {
+  // No command is read, and nothing is shown or changed, until the caller's token has passed.
+  claim before protocol.parse(_) { auth_throttle.verify_token_text returned :valid(_) }
+  claim before saved_state.Database.state(_) { auth_throttle.verify_token_text returned :valid(_) }
+  claim before saved_state.Database.change(_, _) {
+    auth_throttle.verify_token_text returned :valid(_)
+  }
+
   // package.stet only limits direct calls, so this rules out reaching them through a helper.
   claim never uses Heater.press_reset
   claim never uses Heater.set_minimum
@@ -79,6 +87,8 @@ fn sign_in(edit connection: listener.Connection, tokens: config.Tokens) -> Bool 
 
 // Returns the reply, once the outcome is on disk.
 fn carry_out(request: Request) -> Text {
+  claim if result == "OK" { saved_state.Database.change returned _ }
+
   answer = database.change(rules.no_caller(), (state, _) => state.heater.request(request)) catch e {
     Log.line("can't save a request: {e}")
     return report.unsaved(e)
