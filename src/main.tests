@@ -64,6 +64,24 @@ test "a new tank is hot from top to bottom" {
   })
 }
 
+fn joules(reply: Str, name: Str) -> Int {
+  values = reply.words().filter_map(word => word.strip_prefix("{name}_j=")?.to_int())
+  values.first() else panic("no {name} in: {reply}")
+}
+
+test "the energy that's reported adds up, and each figure is under its own name" {
+  with_server(() => {
+    press(["AWAY", "TAP 60"])
+    expect ask("PREHEAT 10") == "OK"
+    press(["ADVANCE 10"])
+    reply = ask("ENERGY")
+    expect joules(reply, "heated") == 4_500 * 600
+    expect joules(reply, "used") / 100_000 == 75  // 60 liters warmed by 30 degrees is 7.5 MJ.
+    expect joules(reply, "initial") + joules(reply, "heated")
+      == joules(reply, "stored") + joules(reply, "used") + joules(reply, "lost")
+  })
+}
+
 test "a caller without a valid token is turned away before any command runs" {
   with_server(() => {
     first_line = each("STATUS", "AUTH", "AUTH wrong", "AUTH {token}0", "AUTH utility", "")
@@ -151,6 +169,14 @@ test "a request that can't be saved isn't carried out" {
     set_disk_fault(:full)
     expect ask("PAUSE 5") == "ERR try_later"
     expect status("event") == "none"
+  })
+}
+
+test "a request that was written but not synced is reported as uncertain" {
+  with_server(() => {
+    sign_in("utility")
+    set_disk_fault(:error)
+    expect send("utility", "PAUSE 5") == "ERR uncertain"
   })
 }
 
