@@ -75,6 +75,13 @@ pub const options: listener.Options = listener.Options { max_connections: 16, sh
 
 // A connection carries one line and its reply.
 pub fn handle_connection(edit connection: listener.Connection) {
+  // No line is run until the system has said that the caller is the user who runs the server.
+  claim before respond(_) {
+    any Sockets.peer_credentials(_) returned :known(peer) {
+      any Process.user() returned user { peer.user == user }
+    }
+  }
+
   if not is_own_user(connection.socket) { return connection.send("ERR auth\n") }
 
   connection.mark_idle()
