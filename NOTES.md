@@ -40,7 +40,8 @@
   though heat from the other element, or hours of rest, can cancel them.
 - The heater stops using an element that it has found burned out, and runs on the other. A leak
   doesn't stop the heating or shut off the water.
-- A stuck relay powers the lower element whenever the upper one is off. REPAIR doesn't clear a trip.
+- A stuck relay powers the lower element whenever the upper one is off, so it goes unnoticed if the
+  lower one has burned out. REPAIR doesn't clear a trip.
 - Simulated time stands still while the server is down or can't save. A new heater starts at
   midnight, full of water at 55 °C, and every heater's family has the same run of days.
 - A watcher that falls behind gets the latest status, and not each one in between.

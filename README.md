@@ -78,22 +78,41 @@ These hold after every command and every ten-second step, whatever is broken.
 - There's never a pause while usable water is below the minimum, by the sensors or in fact. A pause is
   accepted exactly when the sensors show enough water and there's no trip or alarm. During one, the
   elements take no power unless the relay is stuck.
+- An accepted event goes on until its time is up, an obstacle arises, or a caller ends or replaces
+  it. An obstacle that declines or ends one is really there. A preheat has an element switched on
+  whenever any layer but the bottom one is below 65 °C.
+- A vacation lasts as long as was asked, unless a caller ends or replaces it.
 - A household that drew water in the last day, and is below its minimum, has an element switched on,
-  unless the heater has tripped or has an alarm for its lower element.
+  unless the heater has tripped or has an alarm for its lower element. With that alarm, the upper one
+  is on unless the top four layers are at 50 °C, or there's a trip or an alarm for it too. That makes
+  85 liters, which may be less than the minimum. An element with an alarm is never switched on.
+- An alarm only ever names a part that's really broken. Whatever callers send and the taps draw, a
+  leak has one within nine minutes, a burned-out element once it has been switched on for an unbroken
+  minute, and a stuck relay once it has heated unasked for as long.
 - A step never takes more electricity than one element does. The heater has no state in which two are on.
-- The tank trips at 85 °C, never reaches 86 °C, and takes no power while it's tripped.
-- Only the reset button clears a trip, in any change that's saved. The compiler lets only the panel's
-  code press it.
-- A declined request changes nothing, and no request changes the minimum.
+- The tank trips at 85 °C and no sooner, never reaches 86 °C, and takes no power while it's tripped.
+- Only the reset button clears a trip, in any change that's saved. It works exactly when the whole
+  tank is below 75 °C.
+- A declined request changes nothing. Only MINIMUM changes the minimum, and only REPAIR mends a fault
+  or clears an alarm. The compiler keeps those two, RESET and BREAK to the panel's code.
 - The tank's heat is exactly what it began with and was given, less what was used and lost.
 
-The rest is only tested. That includes finding faults and raising no false alarms, how true the
-physics is to a real tank, how long events and vacations last, parsing, the wording of replies,
-notices, sign-in, and that trips and accepted requests survive a crash. The panel checks its caller's
-user on every connection, but no test calls it as another user.
+These are about connections. They trust the library's token check and store, and the user id that the
+system gives.
+- No remote command runs until the caller's token has passed, and a request gets `OK` only once the
+  store has saved it.
+- The panel runs no command for another user. No test calls it as one.
+- The summary that decides when a watcher gets a notice changes whenever `vacation`, `tripped` or
+  `alarms` does, or an event starts or ends. Sending the notice is only tested.
+
+The rest is only tested. That includes finding a fault from spells of under a minute, how true the
+physics is to a real tank, when a vacation cools and rewarms it, the pace of the clock, parsing, the
+wording and figures of replies, and that trips and accepted requests survive a crash. The proofs
+don't rule out a panic: overflow of the counters and balances is checked at run time.
 
 ## How it's built
 In src/, **tank** is the water, and **household** draws it. **controller** decides, from the
 **sensors** alone, with **thermostat**, **vacation** and **diagnosis**. **heater** wires them
-together, and has most of the claims. **state** is what's saved, and **pace** moves its time.
-**remote** and **panel** handle connections, with **protocol** and **report**.
+together, and has most of the claims. Its parts are **detection**, which proves how soon faults are
+found, and **heater_lemmas**. **state** is what's saved, and **pace** moves its time. **remote** and
+**panel** handle connections, with **protocol** and **report**.
