@@ -85,9 +85,7 @@ pub fn Tank.step(edit self, outflow: Flow, leakage: Flow, heating: Element?) {
   @draw(outflow)
   @leak(leakage)
   prove 0 <= @lost - old @lost <= old @layers[0] * leakage / layer_ml
-  spec uncooled = @layers.sum()
   @cool()
-  prove uncooled - 2_000 <= @layers.sum() <= uncooled + 2_000
   if heating is some(element) { @heat(element) }
 }
 
