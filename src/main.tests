@@ -82,6 +82,20 @@ test "the energy that's reported adds up, and each figure is under its own name"
   })
 }
 
+test "a preheat stores the room that the status offered, even in a tank at 66 degrees" {
+  with_server(() => {
+    press(["AWAY"])
+    expect ask("PREHEAT 60") == "OK"
+    press(["ADVANCE 660"])
+    expect status("room_wh") == "818"
+
+    heated = joules(ask("ENERGY"), "heated")
+    expect ask("PREHEAT 60") == "OK"
+    press(["ADVANCE 60"])
+    expect (joules(ask("ENERGY"), "heated") - heated) / 3_600 is 818..=1_000
+  })
+}
+
 test "a caller without a valid token is turned away before any command runs" {
   with_server(() => {
     first_line = each("STATUS", "AUTH", "AUTH wrong", "AUTH {token}0", "AUTH utility", "")
