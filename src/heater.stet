@@ -132,6 +132,15 @@ fn relies_on_upper(controller: Controller) -> Bool {
     and not controller.diagnosis.alarms.has(:upper_element)
 }
 
+spec fn is_preheating(heater: Heater) -> Bool {
+  heater.controller.event?.kind == :preheat and heater.controller.element is not none
+}
+
+// Whether an element is on, or every layer but the bottom one is at 70 degrees already.
+spec fn uses_its_room(heater: Heater) -> Bool {
+  heater.controller.element is not none or heater.tank.layers[1] >= tank.heat_at(700)
+}
+
 // Whether the layers that are at 40 degrees or more have the heat for this many liters at 40. A
 // layer is 16 liters. This is for the claims, and shares nothing with the sensors' arithmetic.
 fn holds_shower_water(water: Tank, liters: Minimum) -> Bool {
@@ -168,6 +177,9 @@ pub fn Heater.step(edit self, demand: Demand) {
   claim if old @controller.is_paused() and not @faults.has(:stuck_relay) {
     @tank.heated == old @tank.heated
   }
+
+  // A preheat that's heating doesn't stop while there's room.
+  claim if is_preheating(old self) and @controller.event is not none { uses_its_room(self) }
 
   // An element that's switched on does heat the water, unless it has burned out.
   claim if old @controller.element is some(on)
@@ -252,6 +264,12 @@ pub fn Heater.request(edit self, request: Request) -> Answer {
       and event.kind == kind
       and event.steps_left * tank.step_seconds == minutes * 60
       and @controller.events_started == old @controller.events_started + 1
+  }
+
+  // A preheat starts at once if there's any room, and other requests don't stop it short.
+  claim if @controller.event?.kind == :preheat
+      and (request is :start(:preheat, _) or is_preheating(old self)) {
+    uses_its_room(self)
   }
 
   // Only an event is ever declined, and only for an obstacle that's really there.

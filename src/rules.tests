@@ -3,7 +3,9 @@
 import ./controller { Minimum }
 import ./faults { Fault }
 import ./heater { Demand, Heater }
+import ./report
 import ./requests { Request }
+import ./state { State }
 import ./tank { steps_per_minute }
 
 type Happening =
@@ -98,4 +100,33 @@ test "the rules hold whatever happens after the lower element burns out" (
 test "a sound heater raises no alarm and never trips" (happenings: List<Happening>) {
   heater = live(happenings.filter(happening => happening is not :damage(_)))
   expect heater.controller.diagnosis.alarms.is_empty() and not heater.is_tripped
+}
+
+fn offered_wh(heater: Heater) -> Int {
+  var state = State()
+  state.heater = heater
+  figures = report.status(state).words().filter_map(word => word.strip_prefix("room_wh=")?.to_int())
+  figures.first() else panic("the status has no room_wh")
+}
+
+// Generated lives seldom leave the tank nearly full, so half of these end with an earlier preheat.
+test "a preheat that has the time stores all the room that was offered" (
+  happenings: List<Happening>,
+  earlier_minutes: u8?,
+) {
+  var heater = live(happenings.filter(happening => happening is not :damage(_)))
+  _ = heater.request(:home)
+  if earlier_minutes is some(minutes) {
+    _ = heater.request(:start(:preheat, 1_440))
+    run(edit heater, minutes, 0)
+    _ = heater.request(:start(:pause, 1))
+  }
+
+  (offered, heated) = (offered_wh(heater), heater.tank.heated)
+  expect heater.request(:start(:preheat, 240)) == :accepted
+  while heater.powered() is not none { heater.step(0) }
+
+  // The thermometers round down, which can add 21 Wh to the offer.
+  expect (heater.tank.heated - heated) / 3_600 >= offered - 21
+  expect offered_wh(heater) == 0
 }
