@@ -33,8 +33,9 @@
 - While a vacation cools the tank there's no frost guard, since the room is always at 18 °C. Cold
   water comes in at 10 °C.
 - A pause is declined for low water even in a vacation, when nobody needs the water.
-- An element starts 5 °C below its target, and the upper one goes first. So a preheat of a tank
-  that's nearly at 70 °C is accepted, but may not heat.
+- An element starts 5 °C below its target, and the upper one goes first. But PREHEAT starts one at
+  once if there's any room. Once the tank is full, a long preheat lets it fall to 65 °C, and another
+  PREHEAT tops it up.
 - A leak is reported once a liter is missing. A burned-out element is found within a minute of
   being switched on, so one that isn't needed goes unnoticed until it is. Shorter spells add up,
   though heat from the other element, or hours of rest, can cancel them.

@@ -68,6 +68,10 @@ pub fn Controller.request(edit self, request: Request) -> Answer {
       @event = Event { kind, steps_left: minutes * steps_per_minute }
       @events_started += 1
       @last_ending = none
+
+      // The caller counts on all the room that there is, so a preheat doesn't wait for the tank to
+      // cool. If it's full already, `decide` switches this off again.
+      if kind is :preheat and @element is none { @element = :lower }
     }
     :resume => @end_event(:resumed)
     :vacation(days) => @vacation.start(days)

@@ -94,7 +94,7 @@ test "PAUSE 1 and PREHEAT 1 in turn don't hide a fault, however fast they come" 
 test "the upper element's heat doesn't hide the lower one's burnout, when they take turns" {
   var heater = Heater()
   _ = heater.request(:start(:preheat, 60))
-  rest(edit heater, 60)
+  rest(edit heater, each(1, 14) * 60)  // After 14 hours, the upper one is cool enough to go first.
   heater.damage(:lower_element)
   for step in 0..tank.steps_per_day {
     alternate(edit heater, step, 80 * tank.steps_per_minute, tank.steps_per_minute)

@@ -61,6 +61,11 @@ pub type Heater {
     @controller.element is not none or @tank.layers[1] >= tank.heat_at(650)
   }
 
+  // One that's heating doesn't stop while there's room.
+  claim every method {
+    if is_preheating(old self) and @controller.event?.kind == :preheat { uses_its_room(self) }
+  }
+
   // **Events.** None outlives an obstacle.
   claim if @controller.event is some(event) {
     not @is_tripped
@@ -118,7 +123,7 @@ pub type Heater {
 
 pub Heater is Bytes
 
-// These two are for the claims.
+// These four are for the claims.
 fn owes_hot_water(controller: Controller) -> Bool {
   controller.vacation.quiet_steps < tank.steps_per_day
     and not controller.readings.is_tripped
@@ -177,9 +182,6 @@ pub fn Heater.step(edit self, demand: Demand) {
   claim if old @controller.is_paused() and not @faults.has(:stuck_relay) {
     @tank.heated == old @tank.heated
   }
-
-  // A preheat that's heating doesn't stop while there's room.
-  claim if is_preheating(old self) and @controller.event is not none { uses_its_room(self) }
 
   // An element that's switched on does heat the water, unless it has burned out.
   claim if old @controller.element is some(on)
@@ -266,11 +268,8 @@ pub fn Heater.request(edit self, request: Request) -> Answer {
       and @controller.events_started == old @controller.events_started + 1
   }
 
-  // A preheat starts at once if there's any room, and other requests don't stop it short.
-  claim if @controller.event?.kind == :preheat
-      and (request is :start(:preheat, _) or is_preheating(old self)) {
-    uses_its_room(self)
-  }
+  // A preheat starts at once if there's any room.
+  claim if request is :start(:preheat, _) and result is :accepted { uses_its_room(self) }
 
   // Only an event is ever declined, and only for an obstacle that's really there.
   claim (result is :declined(_))

@@ -18,7 +18,7 @@ pub fn choose(
 ) -> Element? {
   claim if result is some(element) { readings.at(element) < target }
   claim if result is none and not alarms.has(:lower_element) {
-    readings.at(:lower) >= target - deadband
+    readings.at(:lower) >= if running is none { target - deadband } else { target }
   }
 
   claim if result is some(element) { not alarms.has(burnout_of(element)) }
@@ -28,7 +28,10 @@ pub fn choose(
 
   for element in [Element.upper, Element.lower] {
     if alarms.has(burnout_of(element)) { continue }
-    threshold = if running == element { target } else { target - deadband }
+
+    // The lower element finishes what either one has begun.
+    is_under_way = running == element or (element is :lower and running is not none)
+    threshold = if is_under_way { target } else { target - deadband }
     if readings.at(element) < threshold { return element }
   }
 

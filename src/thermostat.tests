@@ -17,4 +17,6 @@ test "the upper element takes over when the top gets cool, and hands back when i
   expect choice(499, 100, :lower) == :upper
   expect choice(549, 100, :upper) == :upper
   expect choice(550, 100, :upper) == :lower
+  expect choice(550, 549, :upper) == :lower
+  expect choice(550, 550, :upper) == none
 }
