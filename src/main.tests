@@ -282,6 +282,15 @@ test "no remote command, restart or power cut clears a trip, and the button does
   })
 }
 
+test "the panel shows whether the heater is still tripped, after a RESET that couldn't be saved" {
+  with_server(() => {
+    overheat()
+    set_disk_fault(:error)
+    expect at_panel("RESET") == "ERR uncertain"
+    expect at_panel("STATUS").contains(" tripped=yes ")
+  })
+}
+
 test "whatever fails during a remote request, the heater stays tripped" {
   with_server(() => {
     overheat()
