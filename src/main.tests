@@ -194,6 +194,24 @@ test "a request that was written but not synced is reported as uncertain" {
   })
 }
 
+// The replies to every command that only looks, remote or at the panel.
+fn look() -> List<Text> {
+  [ask("STATUS"), ask("LAYERS"), ask("ENERGY"), ask("WATCH"), at_panel("STATUS")]
+}
+
+test "a failing disk changes nothing in what callers and the panel are shown" {
+  (fault, is_new) = (each(scenarios.DiskFault.full, :error), each(true, false))
+  with_server(() => {
+    if not is_new { press(["BREAK leak", "ADVANCE 480"]) }
+    before = look()
+    expect before.all(reply => reply.starts_with("OK "))
+
+    set_disk_fault(fault)
+    expect ask("VACATION 5").starts_with("ERR ")
+    expect look() == before
+  })
+}
+
 // This runs many times, with a crash, a power cut or a disk fault at each write in turn.
 test "whatever fails, a request that was accepted is kept" {
   with_server(() => {
