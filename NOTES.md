@@ -45,6 +45,7 @@
   lower one has burned out. REPAIR doesn't clear a trip.
 - Simulated time stands still while the server is down or can't save. A new heater starts at
   midnight, full of water at 55 °C, and every heater's family has the same run of days.
+- While the server can't save, callers and the panel still get the status, as it was last saved.
 - A watcher that falls behind gets the latest status, and not each one in between.
 - A caller that's silent for five minutes is disconnected, unless it has sent WATCH. A line may have
   1,024 bytes.

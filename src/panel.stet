@@ -65,6 +65,10 @@ fn run(edit state: State, action: Action) -> Text {
 
 fn respond(line: [u8]) -> Text {
   action = parse(line) catch e { return "ERR {e.name}" }
+
+  // Looking isn't a change, so it works even while nothing can be saved.
+  if action is :status { return "OK {report.status(database.state())}" }
+
   database.change(rules.no_caller(), (state, _) => run(edit state, action)) catch e {
     Log.line("can't save an action at the panel: {e}")
     report.unsaved(e)
