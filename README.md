@@ -102,7 +102,7 @@ These are about connections. They trust the library's token check and store, and
 system gives.
 - No remote command runs until the caller's token has passed, and a request gets `OK` only once the
   store has saved it.
-- The panel runs no command for another user. No test calls it as one.
+- The panel runs no command for another user.
 - The summary that decides when a watcher gets a notice changes whenever `vacation`, `tripped` or
   `alarms` does, or an event starts or ends. Sending the notice is only tested.
 

@@ -1,6 +1,8 @@
 // These tests run the real main on a simulated network, disk and clock.
 import sim
+import sockets { Credentials, Sockets }
 import tasks
+import unix
 import server/scenarios {
   becomes_true, checkpoint, power_loss, send_sigterm, set_disk_fault, start, wait, write_bytes,
 }
@@ -252,6 +254,16 @@ test "the panel changes the heater that callers see, and its exit code says whet
     expect at_panel("MINIMUM 999") == "ERR arguments"
     expect scenarios.run_command("panel MINIMUM 999").exit_code == 1
     expect scenarios.run_command("panel STATUS").exit_code == 0
+  })
+}
+
+test "the panel runs nothing for another user, or for one that the system can't name" {
+  stranger = Credentials { process: 7, user: Process.user() + 1, group: 7 }
+  peer: Sockets.peer_credentials = each(:known(stranger), :unknown)
+  with_server(() => {
+    Sockets.peer_credentials.answer_next(peer)
+    expect at_panel("MINIMUM 5") == "ERR auth"
+    expect status("minimum_l") == "100"
   })
 }
 
