@@ -79,7 +79,8 @@ These hold after every command and every ten-second step, whatever is broken.
   accepted exactly when the sensors show enough water and there's no trip or alarm. During one, the
   elements take no power unless the relay is stuck.
 - An accepted event goes on until its time is up, an obstacle arises, or a caller ends or replaces
-  it. An obstacle that declines or ends one is really there.
+  it. An obstacle that declines or ends one is really there, though `low_water` may come up to a
+  liter early.
 - A preheat has an element switched on from its start until every layer but the bottom one is at
   70 °C, and again whenever one of those is below 65 °C.
 - A vacation lasts as long as was asked, unless a caller ends or replaces it.

@@ -1,4 +1,4 @@
-// Facts about the tank and its readings, which the proof of Heater.step cites.
+// Facts about the tank and its readings, most of which the proof of Heater.step cites.
 part of heater
 
 // The thermometers round down, so they never show more usable water than there is.
@@ -8,6 +8,16 @@ proof fn readings_are_cautious(water: Tank, readings: sensors.Readings, liters: 
   }
 
   claim if readings.usable_ml() >= liters * 1_000 { holds_shower_water(water, liters) }
+}
+
+// Nor do they miss as much as a liter, so `low_water` is never an excuse. The other claims about
+// that obstacle take the sensors' word for it.
+pub proof fn low_water_is_real(heater: Heater) {
+  require stands_in_the_way(heater.controller, :low_water, :pause)
+
+  spec at_40_degrees = 300 * 6_698
+  claim 16 * heater.tank.layers.sum(heat => if heat >= at_40_degrees { heat } else { 0 })
+    < (heater.controller.minimum + 1) * at_40_degrees
 }
 
 proof fn readings_miss_only_rounding(water: Tank, readings: sensors.Readings) {
