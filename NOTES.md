@@ -9,6 +9,10 @@
 - **Who sets the minimum?** Here the household does, at the panel. No remote caller can.
 - **Do callers differ?** SPEC.md doesn't tell them apart, so any token may send any remote command,
   and may replace or end another caller's event or vacation.
+- **Should "usable hot water" be what a shower really gets?** Here it's the heat in the layers that
+  are at 40 °C or more, and drawing it mixes some away. When a shower ends a pause at the minimum of
+  100 liters, it gets 100 more with the elements' help, but only 75 from the tank alone. A stricter
+  figure would end pauses sooner, and the largest minimums would need a hotter tank.
 - **Should a pause end ahead of the minimum?** It ends when the water falls below it, as SPEC.md
   says, and doesn't look ahead. A shower draws heat four times as fast as an element gives it, so the
   minimum is a reserve that showers can then use up.

@@ -45,7 +45,8 @@ time is in the heater's own, simulated time.
 |-|-|
 | `day`, `time` | The simulated clock |
 | `element` | The one that has power: `upper`, `lower` or `none` |
-| `usable_l`, `minimum_l` | Liters of 40 °C shower water that the tank can give, and the household's minimum |
+| `usable_l` | Liters of 40 °C shower water that the layers at 40 °C or more have the heat for. Drawing them mixes in cooler water, so without more heating a shower gets less: 232 of a new tank's 288 |
+| `minimum_l` | The household's minimum for `usable_l` |
 | `stored_wh`, `room_wh` | The heat in the tank, above cold water's, and how much more a preheat could store |
 | `event`, `event_left_s` | `pause`, `preheat` or `none`, and its seconds to go |
 | `ended` | How the latest event ended: `completed`, `resumed` or an obstacle. Until then, `none` |
@@ -75,9 +76,10 @@ panel.sock by default) that answers only the user who runs the server. It prints
 
 ## What's proved
 These hold after every command and every ten-second step, whatever is broken.
-- There's never a pause while usable water is below the minimum, by the sensors or in fact. A pause is
-  accepted exactly when the sensors show enough water and there's no trip or alarm. During one, the
-  elements take no power unless the relay is stuck.
+- There's never a pause while usable water is below the minimum, by the sensors or by the layers' true
+  heat. How much of that water a shower then gets is only tested. A pause is accepted exactly when the
+  sensors show enough water and there's no trip or alarm. During one, the elements take no power unless
+  the relay is stuck.
 - An accepted event goes on until its time is up, an obstacle arises, or a caller ends or replaces
   it. An obstacle that declines or ends one is really there, though `low_water` may come up to a
   liter early.

@@ -201,3 +201,30 @@ test "the reset button works in the very step that the tank cools below 75 degre
 
   expect heater.press_reset() and not heater.is_tripped
 }
+
+// Runs a shower until it's below 40 degrees.
+fn liters_of_shower(edit heater: Heater) -> Int {
+  var ml = 0
+  while tank.temperature_of(heater.tank.hottest()) >= 400 {
+    heater.step(1_500)
+    ml += 1_500
+  }
+
+  ml / 1_000
+}
+
+// NOTES.md gives these figures, in a question for the owner.
+test "without more heat, a shower gets less than the usable water, since it mixes the layers" {
+  var full = Heater()
+  full.set_minimum(0)
+  expect full.request(:start(:pause, 600)) == :accepted
+  expect usable_liters(full) == 288 and liters_of_shower(edit full) == 232
+
+  var low = Heater()
+  expect low.request(:start(:pause, 600)) == :accepted
+  while low.controller.is_paused() { low.step(1_500) }
+
+  var unheated = copy low
+  for fault in [Fault.upper_element, :lower_element] { unheated.damage(fault) }
+  expect liters_of_shower(edit unheated) == 75 and liters_of_shower(edit low) == 100
+}

@@ -40,7 +40,8 @@ pub fn Readings.joules_to_reach(self, target: Temperature) -> Int {
   reachable.sum(temperature => max(target - temperature, 0)) * tank.joules_per_tenth
 }
 
-// How much shower water the tank could supply, when its hot layers are mixed with cold water.
+// How much shower water the hot layers have the heat for, when they're mixed with cold water. A
+// shower gets less, since drawing them stirs in the cooler layers.
 pub fn Readings.usable_ml(self) -> Int { @temperatures.sum(temperature => shower_ml(temperature)) }
 
 fn shower_ml(temperature: Temperature) -> Size {
