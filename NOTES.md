@@ -5,7 +5,8 @@
   button on a front panel, which is a Unix socket that answers only the server's own user.
 - **May a vacation take the hot water that a pause may not?** SPEC.md only protects the minimum from
   pauses, so a caller could send VACATION in place of PAUSE. Here the tank is kept hot in a
-  vacation until nobody has drawn water for a day.
+  vacation until nobody has drawn water for a day. But a caller can leave VACATION 365 standing, and
+  a household that then goes away for four days comes home to no usable water.
 - **Who sets the minimum?** Here the household does, at the panel. No remote caller can.
 - **Do callers differ?** SPEC.md doesn't tell them apart, so any token may send any remote command,
   and may replace or end another caller's event or vacation.
@@ -15,10 +16,11 @@
   figure would end pauses sooner, and the largest minimums would need a hotter tank.
 - **Should a pause end ahead of the minimum?** It ends when the water falls below it, as SPEC.md
   says, and doesn't look ahead. A shower draws heat four times as fast as an element gives it, so the
-  minimum is a reserve that showers can then use up.
+  minimum is a reserve that showers can then use up. At 100 liters, a caller that pauses whenever it
+  can costs the family about a liter of cool water in a month.
 - **Should the upper element run hotter when the lower one has burned out?** Here it keeps to 55 °C,
   which makes 85 to 97 liters. So a household with a higher minimum, such as the 100 that it starts
-  with, stays short until the repair.
+  with, stays short until the repair, and about a fifth of the family's water comes out below 40 °C.
 
 ## Rules that must always hold
 1. A pause never goes on while we have less hot water than our minimum. It's declined, or it ends.
@@ -47,9 +49,11 @@
   doesn't stop the heating or shut off the water.
 - A stuck relay powers the lower element whenever the upper one is off, so it goes unnoticed if the
   lower one has burned out. REPAIR doesn't clear a trip.
-- Simulated time stands still while the server is down or can't save. A new heater starts at
-  midnight, full of water at 55 °C, and every heater's family has the same run of days.
-- While the server can't save, callers and the panel still get the status, as it was last saved.
+- Simulated time stands still while the server is down or its saves fail. After a hung disk or a
+  frozen process, it catches up.
+- While saves fail, callers and the panel still get the status, as it was last saved.
+- A new heater starts at midnight, full of water at 55 °C, and every heater's family has the same
+  run of days.
 - A watcher that falls behind gets the latest status, and not each one in between.
 - A caller that's silent for five minutes is disconnected, unless it has sent WATCH. A line may have
   1,024 bytes.

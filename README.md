@@ -109,10 +109,11 @@ system gives.
 - The summary that decides when a watcher gets a notice changes whenever `vacation`, `tripped` or
   `alarms` does, or an event starts or ends. Sending the notice is only tested.
 
-The rest is only tested. That includes finding a fault from spells of under a minute, how true the
-physics is to a real tank, when a vacation cools and rewarms it, the pace of the clock, parsing, the
-wording and figures of replies, and that trips and accepted requests survive a crash. The proofs
-don't rule out a panic: overflow of the counters and balances is checked at run time.
+The rest is only tested. That includes finding a fault from spells of under a minute, that a sound
+heater never gets hot enough to trip, how true the physics is to a real tank, when a vacation cools
+and rewarms it, the pace of the clock, parsing, the wording and figures of replies, and that trips
+and accepted requests survive a crash. The proofs don't rule out a panic: overflow of the counters
+and balances is checked at run time.
 
 ## How it's built
 In src/, **tank** is the water, and **household** draws it. **controller** decides, from the

@@ -161,6 +161,18 @@ test "time stands still while the disk is full, and the log says so once" {
   })
 }
 
+test "time catches up after a save that was only slow" {
+  sim.set_max_delay(0ms)
+  with_server_at(60, () => {
+    wait(10s + 200ms)
+    set_disk_fault(:slow(60s))
+    wait(5s)
+    set_disk_fault(:ok)
+    wait(60s)
+    expect status("time") == "01:15"
+  })
+}
+
 test "a pause that was accepted at dawn ends during the morning's showers" {
   with_server_at(3_600, () => {
     wait(5s)
