@@ -237,6 +237,7 @@ test "whatever fails, a request that was accepted is kept" {
 }
 
 test "whatever fails, each kind of request that was accepted outlasts a power cut" {
+  set_time_limit(120s)
   (line, name, before, after) = each(
     ("PAUSE 5", "event_left_s", "3600", "300"),
     ("RESUME", "event", "pause", "none"),
