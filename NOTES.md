@@ -1,26 +1,7 @@
 # Notes
 
 ## Open questions about the spec
-- **Who may clear a trip?** SPEC.md only says who may not. Here it's someone at the heater: a
-  button on a front panel, which is a Unix socket that answers only the server's own user.
-- **May a vacation take the hot water that a pause may not?** SPEC.md only protects the minimum from
-  pauses, so a caller could send VACATION in place of PAUSE. Here the tank is kept hot in a
-  vacation until nobody has drawn water for a day. But a caller can leave VACATION 365 standing, and
-  a household that then goes away for four days comes home to no usable water.
-- **Who sets the minimum?** Here the household does, at the panel. No remote caller can.
-- **Do callers differ?** SPEC.md doesn't tell them apart, so any token may send any remote command,
-  and may replace or end another caller's event or vacation.
-- **Should "usable hot water" be what a shower really gets?** Here it's the heat in the layers that
-  are at 40 °C or more, and drawing it mixes some away. When a shower ends a pause at the minimum of
-  100 liters, it gets 100 more with the elements' help, but only 75 from the tank alone. A stricter
-  figure would end pauses sooner, and the largest minimums would need a hotter tank.
-- **Should a pause end ahead of the minimum?** It ends when the water falls below it, as SPEC.md
-  says, and doesn't look ahead. A shower draws heat four times as fast as an element gives it, so the
-  minimum is a reserve that showers can then use up. At 100 liters, a caller that pauses whenever it
-  can costs the family about a liter of cool water in a month.
-- **Should the upper element run hotter when the lower one has burned out?** Here it keeps to 55 °C,
-  which makes 85 to 97 liters. So a household with a higher minimum, such as the 100 that it starts
-  with, stays short until the repair, and about a fifth of the family's water comes out below 40 °C.
+None.
 
 ## Rules that must always hold
 1. A pause never goes on while we have less hot water than our minimum. It's declined, or it ends.
@@ -31,8 +12,17 @@
 5. The energy that's reported adds up: what went in is stored, was used, or was lost.
 6. A leak or a burned-out element is reported, and a sound heater is never blamed for one.
 7. A request that was accepted isn't forgotten in a crash.
+8. While we're home and only the lower element is out, the upper one is heating unless the top four
+   layers are at 65 °C or more, or the heater has tripped. An element counts as out from its alarm,
+   since the heater can't know sooner.
+9. Running hotter never trips the heater, and never gets a sound part blamed.
 
 ## Other rules
+- Only the panel clears a trip or sets the minimum.
+- Every token has the same rights, so any caller may replace or end another's event or vacation.
+- Usable water is the heat in the layers at 40 °C or more, and not what a shower then gets.
+- A pause ends when the water falls below the minimum, and doesn't look ahead.
+- A vacation cools the tank after a day with no draw, whether or not the household wanted it.
 - A new event replaces the one that's under way, and a new vacation replaces the old. A pause leaves
   a vacation as it is. RESUME and HOME are accepted even when there's nothing to end.
 - A vacation is never declined. The tank reheats in its last six hours, and for a day after any draw.
@@ -47,6 +37,9 @@
   though heat from the other element, or hours of rest, can cancel them.
 - The heater stops using an element that it has found burned out, and runs on the other. A leak
   doesn't stop the heating or shut off the water.
+- From a `lower_element` alarm until REPAIR, the upper element heats to 70 °C in place of 55 °C. It
+  stays off if it has an alarm too, if the heater has tripped, or while a vacation is `cooling`. This
+  isn't an event, and no other alarm changes the target.
 - A stuck relay powers the lower element whenever the upper one is off, so it goes unnoticed if the
   lower one has burned out. REPAIR doesn't clear a trip.
 - Simulated time stands still while the server is down or its saves fail. After a hung disk or a

@@ -60,6 +60,9 @@ preheat). After `ERR arguments` or `ERR try_later` nothing has changed. After `E
 reply, a request may have been saved, so ask for the status. A failed sign-in, `ERR unknown`,
 `ERR too_long` and `ERR full` close the connection.
 
+The heater can't tell whether the household wanted a vacation. A household that comes home during
+one may find no usable water, and its first draw starts the heating.
+
 ## The front panel
 `tmp/main panel COMMAND` stands for someone at the heater. It goes through a Unix socket (`--socket`,
 panel.sock by default) that answers only the user who runs the server. It prints the status.

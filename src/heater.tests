@@ -213,7 +213,7 @@ fn liters_of_shower(edit heater: Heater) -> Int {
   ml / 1_000
 }
 
-// NOTES.md gives these figures, in a question for the owner.
+// README.md gives the figures for a new tank.
 test "without more heat, a shower gets less than the usable water, since it mixes the layers" {
   var full = Heater()
   full.set_minimum(0)
