@@ -60,6 +60,9 @@ preheat). After `ERR arguments` or `ERR try_later` nothing has changed. After `E
 reply, a request may have been saved, so ask for the status. A failed sign-in, `ERR unknown`,
 `ERR too_long` and `ERR full` close the connection.
 
+While there's a `lower_element` alarm, the upper element heats to 70 °C in place of 55 °C, to keep the
+showers warm until the repair.
+
 The heater can't tell whether the household wanted a vacation. A household that comes home during
 one may find no usable water, and its first draw starts the heating.
 

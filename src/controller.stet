@@ -123,6 +123,7 @@ fn Controller.obstacle_to(self, kind: EventKind) -> Obstacle? {
 // The temperature to heat to, or none to let the tank cool.
 fn Controller.target(self) -> Temperature? {
   if @readings.is_tripped or @vacation.phase() is :cooling { return none }
+  if @diagnosis.alarms.has(:lower_element) { return thermostat.upper_alone_target }
   event = @event else return thermostat.normal_target
   match event.kind {
     :pause => none

@@ -37,7 +37,7 @@ test "the upper element keeps the top hot when the lower one has burned out" {
   heater.damage(:lower_element)
   shower(edit heater, 60)
   rest(edit heater, 150)
-  expect alarms(heater) == [:lower_element] and usable_liters(heater) is 90..=100
+  expect alarms(heater) == [:lower_element] and usable_liters(heater) is 120..=130
 }
 
 test "no request keeps the upper element from heating when the lower one has burned out" {
@@ -45,8 +45,8 @@ test "no request keeps the upper element from heating when the lower one has bur
   heater.damage(:lower_element)
   shower(edit heater, 60)
   _ = heater.request(each(:start(:pause, 600), :start(:preheat, 600), :vacation(7), :resume))
-  rest(edit heater, 45)
-  expect alarms(heater) == [:lower_element] and usable_liters(heater) is 90..=100
+  rest(edit heater, 60)
+  expect alarms(heater) == [:lower_element] and usable_liters(heater) is 120..=130
 }
 
 test "a stuck relay is found long before the tank overheats" {

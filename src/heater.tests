@@ -153,6 +153,21 @@ test "a vacation ends a preheat and declines the next, and outlasts a pause" {
   expect heater.controller.vacation.phase() == :waiting
 }
 
+test "with the lower element out for four weeks, under 5% of the family's water is cold" {
+  var heater = Heater(), asked_ml = 0, cold_ml = 0
+  heater.damage(:lower_element)
+  for step in 0..28 * tank.steps_per_day {
+    demand = household.demand(step)
+    asked_ml += demand
+    if heater.tank.hottest() < tank.heat_at(400) { cold_ml += demand }
+    heater.step(demand)
+    expect heater.tank.hottest() < tank.heat_at(710)
+  }
+
+  expect cold_ml * 100 < asked_ml * 5
+  expect not heater.is_tripped and heater.controller.diagnosis.alarms.keys() == [:lower_element]
+}
+
 test "a stuck relay heats the tank to 85 degrees, and then the cutoff takes its power away" {
   var heater = Heater()
   heater.damage(:stuck_relay)

@@ -37,11 +37,12 @@ fn check(heater: Heater) {
     expect heater.powered() is not none
   }
 
-  // The upper element alone is good for 85 liters.
+  // The upper element alone keeps the top four layers at 65 degrees, which is good for 117 liters.
   alarms = heater.controller.diagnosis.alarms
   has_only_upper = alarms.has(:lower_element) and not heater.faults.has(:upper_element)
-  if has_only_upper and is_home and not heater.is_tripped and shower_liters(heater) < 85.0 {
-    expect heater.powered() == :upper
+  if has_only_upper and is_home and not heater.is_tripped and heater.powered() != :upper {
+    expect heater.tank.layers.last_items(4).all(heat => heat >= 55 * 66_980)
+    expect shower_liters(heater) >= 117.0
   }
 
   expect heater.tank.layers.all(heat => heat < 76 * 66_980)  // That's 86 degrees.
@@ -100,6 +101,14 @@ test "the rules hold whatever happens after the lower element burns out" (
 test "a sound heater raises no alarm and never trips" (happenings: List<Happening>) {
   heater = live(happenings.filter(happening => happening is not :damage(_)))
   expect heater.controller.diagnosis.alarms.is_empty() and not heater.is_tripped
+}
+
+test "running hotter never trips the heater, or gets another part blamed" (
+  happenings: List<Happening>,
+) {
+  burnout: List<Happening> = [:damage(:lower_element), :shower(240)]
+  heater = live(burnout + happenings.filter(happening => happening is not :damage(_) | :repair))
+  expect heater.controller.diagnosis.alarms.keys() == [:lower_element] and not heater.is_tripped
 }
 
 fn offered_wh(heater: Heater) -> Int {

@@ -6,6 +6,9 @@ import ./tank { Element, Temperature }
 pub const normal_target = 550
 pub const preheat_target = 700  // The mixing valve keeps this from scalding anyone.
 
+// The upper element only reaches a third of the tank, so by itself it makes that third hotter.
+pub const upper_alone_target = 700
+
 // An element starts this far below the target, so that it doesn't keep switching on and off.
 const deadband = 50
 
