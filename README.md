@@ -93,9 +93,12 @@ These hold after every command and every ten-second step, whatever is broken.
   70 °C, and again whenever one of those is below 65 °C.
 - A vacation lasts as long as was asked, unless a caller ends or replaces it.
 - A household that drew water in the last day, and is below its minimum, has an element switched on,
-  unless the heater has tripped or has an alarm for its lower element. With that alarm, the upper one
-  is on unless the top four layers are at 50 °C, or there's a trip or an alarm for it too. That makes
-  85 liters, which may be less than the minimum. An element with an alarm is never switched on.
+  unless the heater has tripped or has an alarm for its lower element. An element with an alarm is
+  never switched on.
+- With an alarm for the lower element, the upper one is on unless the top four layers are at 65 °C,
+  or there's a trip or an alarm for it too. That makes 117 liters, which may be less than the minimum.
+  Once on, it goes on until those layers are at 70 °C. This leaves out a vacation in which nobody has
+  drawn water for a day.
 - An alarm only ever names a part that's really broken. Whatever callers send and the taps draw, a
   leak has one within nine minutes, a burned-out element once it has been switched on for an unbroken
   minute, and a stuck relay once it has heated unasked for as long.

@@ -24,7 +24,39 @@ pub type Controller {
   pub readonly element: Element? = none,  // the one that it has switched on
 }
 
-pub Controller is Bytes
+pub Controller is Bytes {
+  version = 2
+
+  // Version 1 had a lower target for the upper element by itself, so its choice is made again.
+  fn upgrade(take old: ControllerV1) -> Controller {
+    var controller = Controller {
+      readings: old.readings,
+      minimum: old.minimum,
+      event: old.event,
+      events_started: old.events_started,
+      last_ending: old.last_ending,
+      vacation: old.vacation,
+      diagnosis: old.diagnosis,
+      element: old.element,
+    }
+
+    controller.decide()
+    controller
+  }
+}
+
+data ControllerV1 {
+  readings: Readings,
+  minimum: Minimum = 100,
+  event: Event? = none,
+  events_started: Size = 0,
+  last_ending: Ending? = none,
+  vacation: Vacation = Vacation(),
+  diagnosis: Diagnosis = Diagnosis(),
+  element: Element? = none,
+}
+
+pub ControllerV1 is Bytes
 
 pub fn Controller.new(readings: Readings) -> Controller { Controller { readings } }
 

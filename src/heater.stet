@@ -82,11 +82,18 @@ pub type Heater {
     holds_shower_water(@tank, @controller.minimum) or @controller.element is not none
   }
 
-  // With only the upper element left, that one is on until all the water it can reach is at 50
-  // degrees, which makes 85 liters for showers. That may be less than the minimum.
+  // With only the upper element left, that one is on unless all the water it can reach is at 65
+  // degrees, which makes 117 liters for showers. That may be less than the minimum.
   claim if relies_on_upper(@controller) {
     @controller.element == :upper
-      or (@tank.layers[8] >= tank.heat_at(500) and holds_shower_water(@tank, 85))
+      or (@tank.layers[8] >= tank.heat_at(650) and holds_shower_water(@tank, 117))
+  }
+
+  // Once it's on, it goes on until that water is at 70 degrees.
+  claim every method {
+    if old @controller.element == :upper and relies_on_upper(@controller) {
+      @controller.element == :upper or @tank.layers[8] >= tank.heat_at(700)
+    }
   }
 
   // An element that has been found burned out is never the one that's on.
@@ -130,8 +137,9 @@ fn owes_hot_water(controller: Controller) -> Bool {
     and not controller.diagnosis.alarms.has(:lower_element)
 }
 
+// The household counts as home if it drew water in the last day, or if there's no vacation.
 fn relies_on_upper(controller: Controller) -> Bool {
-  controller.vacation.quiet_steps < tank.steps_per_day
+  (controller.vacation.quiet_steps < tank.steps_per_day or controller.vacation.steps_left == 0)
     and not controller.readings.is_tripped
     and controller.diagnosis.alarms.has(:lower_element)
     and not controller.diagnosis.alarms.has(:upper_element)
@@ -224,7 +232,7 @@ pub fn Heater.step(edit self, demand: Demand) {
   @controller.step(readings)
   proof readings_are_cautious(@tank, @controller.readings, @controller.minimum)
   proof a_hot_tank_meets_any_minimum(@tank, @controller.minimum)
-  proof a_hot_top_makes_85_liters(@tank)
+  proof a_hot_top_makes_117_liters(@tank)
   spec alarms = @controller.diagnosis.alarms
   prove every fault: Fault {
     if alarms.has(fault) { @faults.has(fault) }

@@ -1,3 +1,4 @@
+import codec
 import ./helpers { rest, shower, usable_liters }
 import ./household
 import ./requests { EventKind }
@@ -242,4 +243,31 @@ test "without more heat, a shower gets less than the usable water, since it mixe
   var unheated = copy low
   for fault in [Fault.upper_element, :lower_element] { unheated.damage(fault) }
   expect liters_of_shower(edit unheated) == 75 and liters_of_shower(edit low) == 100
+}
+
+// Like the store, this keeps the versions of the records in it.
+data Saved { heater: Heater }
+
+Saved is Bytes { is_saved = true }
+
+// This was saved with a version 1 controller. It has a lower_element alarm, no element on, and its
+// top four layers at 54 degrees.
+const saved_hex = concat([
+  "81cb1185a156e49801a001a48efe84c804e81e0f9188fb1a2d90acea0c5dfb00007ac704001a",
+  "420c001be71500d1131f0058ef250060212a00f1492c00c43e2d00e69c2d00fabc2d00c2c62d",
+  "001ad79b010088d1064617af2ee551ba74ec8e3b9f76b10185ff005305414fca6a6ef9001a2b",
+  "1d0119522c19636d61c048a9e08227cbc6fb19506418b4e0c06675840a9e01a0e0c832f60000",
+  "00e90c6d009200db003a019401d701000215021e022202230223021896000061c048a9",
+])
+
+test "a heater that was saved resting at the old target opens with its upper element on" {
+  saved = codec.from_hex(saved_hex) else panic("that isn't hex")
+  heater = bytes.try_decode<Saved>(saved)?.heater else panic("the saved heater doesn't open")
+  expect heater.powered() == :upper
+
+  controller = heater.controller
+  expect controller.readings.temperatures[8..] == [542, 546, 547, 547]
+  expect controller.diagnosis.alarms.keys() == [:lower_element]
+  expect controller.minimum == 150 and controller.vacation.steps_left == 25_680
+  expect controller.events_started == 1 and controller.last_ending == :completed
 }

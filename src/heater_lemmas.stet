@@ -66,8 +66,8 @@ proof fn a_hot_tank_meets_any_minimum(water: Tank, liters: Minimum) {
   }
 }
 
-proof fn a_hot_top_makes_85_liters(water: Tank) {
-  claim if tank.temperature_of(water.layers[Element.upper.layer]) >= 500 {
-    holds_shower_water(water, 85)
+proof fn a_hot_top_makes_117_liters(water: Tank) {
+  claim if tank.temperature_of(water.layers[Element.upper.layer]) >= 650 {
+    holds_shower_water(water, 117)
   }
 }

@@ -29,6 +29,10 @@ pub fn choose(
     result == :upper
   }
 
+  claim if running == :upper and readings.at(:upper) < target and not alarms.has(:upper_element) {
+    result == :upper
+  }
+
   for element in [Element.upper, Element.lower] {
     if alarms.has(burnout_of(element)) { continue }
 
