@@ -104,6 +104,8 @@ These hold after every command and every ten-second step, whatever is broken.
   minute, and a stuck relay once it has heated unasked for as long.
 - A step never takes more electricity than one element does. The heater has no state in which two are on.
 - The tank trips at 85 °C and no sooner, never reaches 86 °C, and takes no power while it's tripped.
+  Only a stuck relay with a working lower element can trip it, so a preheat never does, and nor does
+  the upper element running hotter.
 - Only the reset button clears a trip, in any change that's saved. It works exactly when the whole
   tank is below 75 °C.
 - A declined request changes nothing. Only MINIMUM changes the minimum, and only REPAIR mends a fault
@@ -118,11 +120,11 @@ system gives.
 - The summary that decides when a watcher gets a notice changes whenever `vacation`, `tripped` or
   `alarms` does, or an event starts or ends. Sending the notice is only tested.
 
-The rest is only tested. That includes finding a fault from spells of under a minute, that a sound
-heater never gets hot enough to trip, how true the physics is to a real tank, when a vacation cools
-and rewarms it, the pace of the clock, parsing, the wording and figures of replies, and that trips
-and accepted requests survive a crash. The proofs don't rule out a panic: overflow of the counters
-and balances is checked at run time.
+The rest is only tested. That includes finding a fault from spells of under a minute, how much of
+the family's water comes out cold, how true the physics is to a real tank, when a vacation cools and
+rewarms it, the pace of the clock, parsing, the wording and figures of replies, and that trips and
+accepted requests survive a crash. The proofs don't rule out a panic: overflow of the counters and
+balances is checked at run time.
 
 ## How it's built
 In src/, **tank** is the water, and **household** draws it. **controller** decides, from the

@@ -42,6 +42,15 @@ pub type Heater {
     if @is_tripped and not old @is_tripped { @tank.hottest() >= tank.heat_at(850) }
   }
 
+  // No element is switched on in water that's at 70 degrees already. So only a stuck relay can
+  // trip the heater, and then only if the lower element still works.
+  claim if @controller.element is some(on) { @tank.layers[on.layer] < tank.heat_at(700) }
+  claim every method {
+    if @is_tripped and not old @is_tripped {
+      @faults.has(:stuck_relay) and not @faults.has(:lower_element)
+    }
+  }
+
   // The controller never acts on stale readings.
   claim @controller.readings.is_tripped == @is_tripped
   claim every at in 0..layer_count {

@@ -80,6 +80,11 @@ pub fn Tank.step(edit self, outflow: Flow, leakage: Flow, heating: Element?) {
   spec given = if heating is none { 0 } else { element_joules }
   claim @heated == old @heated + given
   claim @hottest() <= max(old @hottest(), heat_at(room_temperature)) + given
+  claim if heating is some(element) {
+    @hottest()
+      <= max(old @hottest(), max(old @layers[element.layer], heat_at(room_temperature)) + given)
+  }
+
   claim has_lost_a_step(old self, self, outflow, leakage)
 
   @draw(outflow)
@@ -99,8 +104,7 @@ pub spec fn has_lost_a_step(was: Tank, now: Tank, outflow: Int, leakage: Int) ->
 // Hot water leaves at the top, and the cold water that replaces it pushes part of each layer up
 // into the next.
 pub fn Tank.draw(edit self, flow: Flow) {
-  claim @hottest() <= old @hottest()
-  claim @layers[0] <= old @layers[0]
+  claim every at in 0..layer_count { @layers[at] <= old @layers[at] }
   claim @used == old @used + old @hottest() * flow / layer_ml
 
   var layers = @layers, from_below = 0
@@ -110,6 +114,7 @@ pub fn Tank.draw(edit self, flow: Flow) {
     from_below = rising
   }
 
+  prove layers.is_sorted()
   @layers = stratified(layers)
   @used += from_below
 }
@@ -117,6 +122,7 @@ pub fn Tank.draw(edit self, flow: Flow) {
 // Water leaks from the bottom layer, and cold water replaces it.
 pub fn Tank.leak(edit self, flow: Flow) {
   claim @hottest() == old @hottest()
+  claim every at in 0..layer_count { @layers[at] <= old @layers[at] }
   claim @lost == old @lost + old @layers[0] * flow / layer_ml
 
   leaked = share(@layers[0], flow)
@@ -126,7 +132,10 @@ pub fn Tank.leak(edit self, flow: Flow) {
 
 // Each layer moves one step toward the room's temperature.
 pub fn Tank.cool(edit self) {
-  claim @hottest() <= max(old @hottest(), heat_at(room_temperature))
+  claim every at in 0..layer_count {
+    @layers[at] <= max(old @layers[at], heat_at(room_temperature))
+  }
+
   claim (@lost - old @lost - standby_joules(old @layers.sum())).abs() <= layer_count
 
   var layers = @layers, lost = 0
@@ -136,6 +145,7 @@ pub fn Tank.cool(edit self) {
     lost += loss
   }
 
+  prove layers.is_sorted()
   @layers = stratified(layers)
   @lost += lost
 }
@@ -143,7 +153,7 @@ pub fn Tank.cool(edit self) {
 // Runs one element for one step.
 pub fn Tank.heat(edit self, element: Element) {
   require @hottest() + element_joules <= boiling_heat
-  claim @hottest() <= old @hottest() + element_joules
+  claim @hottest() <= max(old @hottest(), old @layers[element.layer] + element_joules)
   claim @heated == old @heated + element_joules
 
   var layers = @layers
@@ -157,6 +167,8 @@ fn share(heat: Heat, flow: Flow) -> Heat { heat * flow / layer_ml }
 
 // Warmer water rises until it meets water that's at least as warm.
 fn stratified(take layers: [Heat; layer_count]) -> [Heat; layer_count] {
+  claim if (old layers).is_sorted() { result == old layers }
+
   layers.sort()
   layers
 }
