@@ -1,4 +1,5 @@
 // These tests run the real main on a simulated network, disk and clock.
+import net
 import sim
 import sockets { Credentials, Sockets }
 import tasks
@@ -270,13 +271,50 @@ test "the panel changes the heater that callers see, and its exit code says whet
   })
 }
 
+// What the system may say of the other end of a socket, when that isn't known to be our own user.
+fn strangers() -> List<Sockets.peer_credentials> {
+  [:known(Credentials { process: 7, user: Process.user() + 1, group: Process.group() }), :unknown]
+}
+
 test "the panel runs nothing for another user, or for one that the system can't name" {
-  stranger = Credentials { process: 7, user: Process.user() + 1, group: 7 }
-  peer: Sockets.peer_credentials = each(:known(stranger), :unknown)
+  peer = each(strangers())
   with_server(() => {
     Sockets.peer_credentials.answer_next(peer)
     expect at_panel("MINIMUM 5") == "ERR auth"
     expect status("minimum_l") == "100"
+  })
+}
+
+// Listens on the panel's socket in place of a heater. It says that all is well, and then prints
+// what it was sent.
+fn impostor() -> u8 {
+  listening = net.listen_at("panel.sock")
+  :ok(caller) = Net.accept(listening) else return 1
+  _ = Net.write(caller, "OK tripped=no alarms=none\n")
+  var heard = List<u8>()
+  while Net.read(caller, edit heard, 1_024) is :ok(_) {}
+
+  Console.print("heard {heard.size} bytes")
+  0
+}
+
+test "the panel command tells another user's socket nothing, and doesn't repeat its reply" {
+  peer = each(strangers())
+  scenarios.run(main, autostart: false, other_programs: _ => impostor(), () => {
+    other = scenarios.start_command("", program: "impostor")
+    wait(1s)
+    Sockets.peer_credentials.answer_next(peer)
+    command = scenarios.run_command("panel MINIMUM 150")
+    expect command.stdout == "ERR auth\n" and command.exit_code == 1
+    expect other.wait_for_exit(5s) == 0 and other.stdout() == "heard 0 bytes\n"
+  })
+}
+
+test "the panel command gives ERR auth if it can't get through to see who's listening" {
+  with_server(() => {
+    Net.connect.answer_next(each(:denied, :timed_out, :too_many))
+    command = scenarios.run_command("panel MINIMUM 150")
+    expect command.stdout == "ERR auth\n" and command.exit_code == 1
   })
 }
 
