@@ -2,8 +2,10 @@
 // protocol.
 import cli
 import net
+import sockets { Sockets }
 import system
 import tasks
+import unix
 import server/config
 import server/listener
 import server/saved_state
@@ -28,6 +30,9 @@ data ServeOptions {
 data PanelOptions {
   socket: cli.File?,  // the panel's Unix socket (panel.sock by default)
 }
+
+// The panel command, which checks who it has reached, is the only code that connects to anything.
+claim never uses Net.connect except [use_panel]
 
 fn main() -> u8 {
   system.private_file_modes()  // so that this machine's other users can't read what it saves
@@ -79,6 +84,27 @@ fn serve_panel(socket: net.Conn) {
 
 // Prints the panel's reply. The exit code is 0 only if that's OK.
 fn use_panel(words: [Text], options: PanelOptions) -> u8 {
+  // It has one connection, and doesn't write to that or read from it until the system has said that
+  // the other end is the user who runs this command.
+  claim net.connect_at.calls.size <= 1
+  claim never uses network except [
+    net.connect_at,
+    Sockets.peer_credentials,
+    listener.Connection.send,
+    listener.Connection.read_line,
+  ]
+  claim before listener.Connection.send(_, _) {
+    any Sockets.peer_credentials(_) returned :known(peer) {
+      any Process.user() returned user { peer.user == user }
+    }
+  }
+
+  claim before listener.Connection.read_line(_, _) {
+    any Sockets.peer_credentials(_) returned :known(peer) {
+      any Process.user() returned user { peer.user == user }
+    }
+  }
+
   socket = net.connect_at(panel_path(options.socket))
   reply = panel.ask(socket, words.join(" "))
   Console.print(reply)
