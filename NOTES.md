@@ -16,6 +16,7 @@ None.
    layers are at 65 °C or more, or the heater has tripped. An element counts as out from its alarm,
    since the heater can't know sooner.
 9. Running hotter never trips the heater, and never gets a sound part blamed.
+10. The panel command never sends to, or prints the reply of, another user's socket.
 
 ## Other rules
 - Only the panel clears a trip or sets the minimum.
@@ -44,6 +45,9 @@ None.
   lower one has burned out. REPAIR doesn't clear a trip.
 - Simulated time stands still while the server is down or its saves fail. After a hung disk or a
   frozen process, it catches up.
+- The panel command also prints `ERR auth` if it can't get through to see who's listening, as when
+  the socket is closed to its user or takes no caller for ten seconds. If nobody is listening, it only
+  logs that and exits with 1.
 - While saves fail, callers and the panel still get the status, as it was last saved.
 - A new heater starts at midnight, full of water at 55 °C, and every heater's family has the same
   run of days.

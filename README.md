@@ -69,6 +69,8 @@ one may find no usable water, and its first draw starts the heating.
 ## The front panel
 `tmp/main panel COMMAND` stands for someone at the heater. It goes through a Unix socket (`--socket`,
 panel.sock by default) that answers only the user who runs the server. It prints the status.
+If whoever listens there isn't the user who runs the command, or that can't be told, the command sends
+nothing, prints `ERR auth` and exits with 1.
 
 | Command | What it does |
 |-|-|
@@ -116,7 +118,8 @@ These are about connections. They trust the library's token check and store, and
 system gives.
 - No remote command runs until the caller's token has passed, and a request gets `OK` only once the
   store has saved it.
-- The panel runs no command for another user.
+- The panel runs no command for another user, and the panel command neither writes to another user's
+  socket nor reads from it. That it then prints `ERR auth` is only tested.
 - The summary that decides when a watcher gets a notice changes whenever `vacation`, `tripped` or
   `alarms` does, or an event starts or ends. Sending the notice is only tested.
 

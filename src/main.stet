@@ -105,8 +105,7 @@ fn use_panel(words: [Text], options: PanelOptions) -> u8 {
     }
   }
 
-  socket = net.connect_at(panel_path(options.socket))
-  reply = panel.ask(socket, words.join(" "))
+  reply = panel.ask(panel_path(options.socket), words.join(" "))
   Console.print(reply)
   if reply.starts_with("OK") { 0 } else { 1 }
 }

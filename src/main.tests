@@ -12,19 +12,12 @@ with scenarios
 
 const token = "0123456789abcdef0123456789abcdef"
 
+fn settings(speed: Int) -> List<Text> {
+  ["TOKENS=utility:{token}", "serve", "--listen", "127.0.0.1:8090", "--speed", "{speed}"]
+}
+
 fn with_server_at(speed: Int, scenario: fn()) {
-  scenarios.run(
-    main,
-    settings: [
-      "TOKENS=utility:{token}",
-      "serve",
-      "--listen",
-      "127.0.0.1:8090",
-      "--speed",
-      "{speed}",
-    ],
-    scenario,
-  )
+  scenarios.run(main, settings: settings(speed), scenario)
 }
 
 // The heater's own time stands still here.
@@ -261,7 +254,8 @@ test "whatever fails, each kind of request that was accepted outlasts a power cu
 
 test "the panel changes the heater that callers see, and its exit code says whether it did" {
   with_server(() => {
-    expect at_panel("MINIMUM 150").contains(" minimum_l=150 ")
+    command = scenarios.run_command("panel MINIMUM 150")
+    expect command.stdout.contains(" minimum_l=150 ") and command.exit_code == 0
     expect at_panel("ADVANCE 75").starts_with("OK day=1 time=01:15 ")
     expect status("minimum_l") == "150" and status("time") == "01:15"
 
@@ -276,11 +270,21 @@ fn strangers() -> List<Sockets.peer_credentials> {
   [:known(Credentials { process: 7, user: Process.user() + 1, group: Process.group() }), :unknown]
 }
 
+// Sends a line to the panel and prints the reply. Unlike the panel command, it checks nothing
+// first, so the server is the only one to ask who's there.
+fn intruder() -> u8 {
+  socket = net.connect_at("panel.sock")
+  var connection = listener.wrap_outgoing(socket.id(), 5s)
+  connection.send("MINIMUM 5\n")
+  Console.print(connection.read_line(1_024).utf8_lossy())
+  0
+}
+
 test "the panel runs nothing for another user, or for one that the system can't name" {
   peer = each(strangers())
-  with_server(() => {
+  scenarios.run(main, settings: settings(0), other_programs: _ => intruder(), () => {
     Sockets.peer_credentials.answer_next(peer)
-    expect at_panel("MINIMUM 5") == "ERR auth"
+    expect scenarios.run_command("", program: "intruder").stdout == "ERR auth\n"
     expect status("minimum_l") == "100"
   })
 }
@@ -315,6 +319,13 @@ test "the panel command gives ERR auth if it can't get through to see who's list
     Net.connect.answer_next(each(:denied, :timed_out, :too_many))
     command = scenarios.run_command("panel MINIMUM 150")
     expect command.stdout == "ERR auth\n" and command.exit_code == 1
+  })
+}
+
+test "the panel command doesn't say ERR auth when nobody is listening" {
+  scenarios.run(main, autostart: false, () => {
+    command = scenarios.run_command("panel STATUS")
+    expect command.stdout == "" and command.exit_code == 1 and command.stderr.contains("refused")
   })
 }
 

@@ -99,7 +99,17 @@ fn is_own_user(socket: net.Conn) -> Bool {
 }
 
 // The other end of the socket: sends a line to the running server, and returns its reply.
-pub fn ask(socket: net.Conn, line: Str) -> Text {
+// Another user may be listening there in its place, so the line only goes to our own.
+pub fn ask(path: Path, line: Str) -> Text {
+  socket = net.connect_at(path) catch e {
+    // With these, someone may well be listening, but we can't tell who.
+    if e.cause is not :denied | :timed_out | :busy { fail e }
+    Log.line("can't tell who's listening: {e}")
+    return "ERR auth"
+  }
+
+  if not is_own_user(socket) { return "ERR auth" }
+
   var connection = listener.wrap_outgoing(socket.id(), 30s)
   connection.send("{line}\n")
   connection.read_line(max_line_size).utf8_lossy()
