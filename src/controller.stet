@@ -78,6 +78,7 @@ pub fn Controller.step(edit self, readings: Readings) {
   )
   claim diagnosis.alarms_follow_the_books(old @diagnosis, @diagnosis)
   claim identical(@readings, readings)
+  claim if @element is some(on) { readings.at(on) < 700 }
 
   @diagnosis.step(@readings, readings, @element)
   @readings = readings

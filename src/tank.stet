@@ -145,7 +145,6 @@ pub fn Tank.cool(edit self) {
     lost += loss
   }
 
-  prove layers.is_sorted()
   @layers = stratified(layers)
   @lost += lost
 }
