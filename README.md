@@ -60,8 +60,8 @@ preheat). After `ERR arguments` or `ERR try_later` nothing has changed. After `E
 reply, a request may have been saved, so ask for the status. A failed sign-in, `ERR unknown`,
 `ERR too_long` and `ERR full` close the connection.
 
-While there's a `lower_element` alarm, the upper element heats to 70 °C in place of 55 °C, to keep the
-showers warm until the repair.
+While there's a `lower_element` alarm, the upper element heats to 70 °C in place of 55 °C, to keep
+the showers warm until the repair.
 
 The heater can't tell whether the household wanted a vacation. A household that comes home during
 one may find no usable water, and its first draw starts the heating.
@@ -106,8 +106,8 @@ These hold after every command and every ten-second step, whatever is broken.
   minute, and a stuck relay once it has heated unasked for as long.
 - A step never takes more electricity than one element does. The heater has no state in which two are on.
 - The tank trips at 85 °C and no sooner, never reaches 86 °C, and takes no power while it's tripped.
-  Only a stuck relay with a working lower element can trip it, so a preheat never does, and nor does
-  the upper element running hotter.
+  It only trips if the relay is stuck and the lower element works, so never while the upper one is
+  running hotter.
 - Only the reset button clears a trip, in any change that's saved. It works exactly when the whole
   tank is below 75 °C.
 - A declined request changes nothing. Only MINIMUM changes the minimum, and only REPAIR mends a fault
