@@ -17,6 +17,11 @@ None.
    since the heater can't know sooner.
 9. Running hotter never trips the heater, and never gets a sound part blamed.
 10. The panel command never sends to, or prints the reply of, another user's socket.
+11. A booking pauses the heater only inside its window, and preheats it only in the 120 minutes
+    before. Once closed, it does neither.
+12. A booking's record counts exactly the seconds that its own pauses ran, and never changes once the
+    booking is closed.
+13. Every rule above about hot water, trips and crashes holds for bookings too.
 
 ## Other rules
 - Only the panel clears a trip or sets the minimum.
@@ -33,6 +38,18 @@ None.
 - An element starts 5 °C below its target, and the upper one goes first. But PREHEAT starts one at
   once if there's any room. Once the tank is full, a long preheat lets it fall to 65 °C, and another
   PREHEAT tops it up.
+- A caller's event that a booked pause replaces doesn't come back, even if it had longer to run. A
+  caller's event never counts as a booking's own.
+- A window's start is tried once. If an obstacle stands then, any later pause needs the 50 spare
+  liters, even if a command clears the obstacle before the clock moves.
+- Only the earliest open booking starts anything, so none starts a preheat while another is `active`.
+  A window that touches the one before it needs no spare water, and doesn't wait for that one's cuts.
+- A booking's preheat goes on, and counts as its own, if an earlier window is then booked. It doesn't
+  start again once anything has ended or replaced it, but one that an obstacle kept from starting
+  isn't used up.
+- An obstacle that arises in a window's last step is no cut, since the pause has completed.
+- A booking gets no preheat in a vacation, and no pause once the tank has cooled below the minimum.
+  Its record then has `paused_s=0`, though the heater may have taken no power.
 - A leak is reported once a liter is missing. A burned-out element is found within a minute of
   being switched on, so one that isn't needed goes unnoticed until it is. Shorter spells add up,
   though heat from the other element, or hours of rest, can cancel them.
@@ -48,7 +65,8 @@ None.
 - The panel command also prints `ERR auth` if it can't get through to see who's listening, as when
   the socket is closed to its user or takes no caller for ten seconds. If nobody is listening, it only
   logs that and exits with 1.
-- While saves fail, callers and the panel still get the status, as it was last saved.
+- While saves fail, callers and the panel still get the status, and callers the bookings, as they were
+  last saved.
 - A new heater starts at midnight, full of water at 55 °C, and every heater's family has the same
   run of days.
 - A watcher that falls behind gets the latest status, and not each one in between.
