@@ -3,7 +3,7 @@ import bytes { Bytes }
 import ./diagnosis { Diagnosis }
 import ./requests { Answer, Ending, EventKind, Obstacle, Request }
 import ./sensors { Readings }
-import ./tank { Element, Temperature, steps_per_minute }
+import ./tank { Element, Temperature }
 import ./thermostat
 import ./vacation { Vacation }
 
@@ -96,9 +96,9 @@ pub fn Controller.step(edit self, readings: Readings) {
 
 pub fn Controller.request(edit self, request: Request) -> Answer {
   match request {
-    :start(kind, minutes) => {
+    :start(kind, steps) => {
       if @obstacle_to(kind) is some(obstacle) { return :declined(obstacle) }
-      @event = Event { kind, steps_left: minutes * steps_per_minute }
+      @event = Event { kind, steps_left: steps }
       @events_started += 1
       @last_ending = none
 

@@ -2,7 +2,7 @@ import ./faults { burnout_of }
 import ./heater { Heater }
 import ./helpers { rest, shower, usable_liters }
 import ./household
-import ./requests
+import ./requests { steps_in }
 
 fn alarms(heater: Heater) -> List<Fault> { heater.controller.diagnosis.alarms.keys() }
 
@@ -44,7 +44,9 @@ test "no request keeps the upper element from heating when the lower one has bur
   var heater = Heater()
   heater.damage(:lower_element)
   shower(edit heater, 60)
-  _ = heater.request(each(:start(:pause, 600), :start(:preheat, 600), :vacation(7), :resume))
+  _ = heater.request(
+    each(:start(:pause, steps_in(600)), :start(:preheat, steps_in(600)), :vacation(7), :resume)
+  )
   rest(edit heater, 60)
   expect alarms(heater) == [:lower_element] and usable_liters(heater) is 120..=130
 }
@@ -59,23 +61,26 @@ test "a stuck relay is found long before the tank overheats" {
 test "an alarm ends an event and declines the next, until the heater is repaired" {
   kind = each(requests.EventKind.all)
   var heater = Heater()
-  expect heater.request(:start(kind, 60)) == :accepted
+  expect heater.request(:start(kind, steps_in(60))) == :accepted
   heater.damage(:leak)
   rest(edit heater, 10)
   expect heater.controller.last_ending == :stopped(:fault)
-  expect heater.request(:start(kind, 60)) == :declined(:fault)
+  expect heater.request(:start(kind, steps_in(60))) == :declined(:fault)
 
   heater.repair()
   rest(edit heater, 10)
-  expect alarms(heater) == [] and heater.request(:start(kind, 60)) == :accepted
+  expect alarms(heater) == [] and heater.request(:start(kind, steps_in(60))) == :accepted
 }
 
 // A caller asks for a pause and a preheat in turn, and leaves each for this many steps.
 fn alternate(edit heater: Heater, step: Size, pause_steps: Size, preheat_steps: Size) {
   at = step % (pause_steps + preheat_steps)
-  if at == 0 { _ = heater.request(:start(:pause, pause_steps.ceil_div(6))) }
+  if at == 0 {
+    _ = heater.request(:start(:pause, steps_in(pause_steps.ceil_div(6))))
+  }
+
   if at == pause_steps {
-    _ = heater.request(:start(:preheat, preheat_steps.ceil_div(6)))
+    _ = heater.request(:start(:preheat, steps_in(preheat_steps.ceil_div(6))))
   }
 }
 
@@ -93,7 +98,7 @@ test "PAUSE 1 and PREHEAT 1 in turn don't hide a fault, however fast they come" 
 
 test "the upper element's heat doesn't hide the lower one's burnout, when they take turns" {
   var heater = Heater()
-  _ = heater.request(:start(:preheat, 60))
+  _ = heater.request(:start(:preheat, steps_in(60)))
   rest(edit heater, each(1, 14) * 60)  // After 14 hours, the upper one is cool enough to go first.
   heater.damage(:lower_element)
   for step in 0..tank.steps_per_day {

@@ -278,10 +278,10 @@ pub fn Heater.request(edit self, request: Request) -> Answer {
         and @controller.diagnosis.alarms.is_empty())
   }
 
-  claim if request is :start(kind, minutes) and result is :accepted {
+  claim if request is :start(kind, steps) and result is :accepted {
     @controller.event is some(event)
       and event.kind == kind
-      and event.steps_left * tank.step_seconds == minutes * 60
+      and event.steps_left == steps
       and @controller.events_started == old @controller.events_started + 1
   }
 

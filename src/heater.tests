@@ -1,7 +1,7 @@
 import codec
 import ./helpers { rest, shower, usable_liters }
 import ./household
-import ./requests { EventKind }
+import ./requests { EventKind, steps_in }
 
 test "the mixing valve takes two thirds of a shower from a tank at 55 degrees" {
   expect hot_share(1_500, Tank.new()) == 1_000
@@ -32,7 +32,7 @@ test "a tank that was emptied recovers from the top down" {
 test "a pause switches the element off at once, and lasts exactly as long as was asked" {
   var heater = Heater()
   shower(edit heater, 6)
-  expect heater.request(:start(:pause, 30)) == :accepted
+  expect heater.request(:start(:pause, steps_in(30))) == :accepted
 
   heated = heater.tank.heated
   rest(edit heater, 30)
@@ -42,7 +42,7 @@ test "a pause switches the element off at once, and lasts exactly as long as was
 
 test "a pause ends in the very step that takes the water below the minimum" {
   var heater = Heater()
-  expect heater.request(:start(:pause, 120)) == :accepted
+  expect heater.request(:start(:pause, steps_in(120))) == :accepted
   while usable_liters(heater) >= 100 {
     expect heater.controller.is_paused() and heater.powered() == none
     heater.step(1_500)
@@ -55,10 +55,10 @@ test "a pause ends in the very step that takes the water below the minimum" {
 test "a pause is declined until the tank has recovered" {
   var heater = Heater()
   shower(edit heater, 40)
-  expect heater.request(:start(:pause, 1)) == :declined(:low_water)
+  expect heater.request(:start(:pause, steps_in(1))) == :declined(:low_water)
 
   while usable_liters(heater) < 100 { heater.step(0) }
-  expect heater.request(:start(:pause, 1)) == :accepted
+  expect heater.request(:start(:pause, steps_in(1))) == :accepted
 }
 
 test "resuming ends a pause, and does nothing when there's none" {
@@ -66,14 +66,14 @@ test "resuming ends a pause, and does nothing when there's none" {
   expect heater.request(:resume) == :accepted and heater.controller.last_ending == none
 
   shower(edit heater, 6)
-  expect heater.request(:start(:pause, 30)) == :accepted
+  expect heater.request(:start(:pause, steps_in(30))) == :accepted
   expect heater.request(:resume) == :accepted
   expect heater.controller.last_ending == :resumed and heater.powered() == :lower
 }
 
 test "a preheat stores about 3 kilowatt-hours more, and stops at 70 degrees" {
   var heater = Heater()
-  expect heater.request(:start(:preheat, 60)) == :accepted and heater.powered() == :upper
+  expect heater.request(:start(:preheat, steps_in(60))) == :accepted and heater.powered() == :upper
 
   rest(edit heater, 59)
   expect heater.powered() == none
@@ -82,7 +82,7 @@ test "a preheat stores about 3 kilowatt-hours more, and stops at 70 degrees" {
 }
 
 fn minutes_of_shower_in_a_pause(edit heater: Heater) -> Int {
-  _ = heater.request(:start(:pause, 120))
+  _ = heater.request(:start(:pause, steps_in(120)))
   var minutes = 0
   while heater.controller.is_paused() {
     shower(edit heater, 1)
@@ -94,7 +94,7 @@ fn minutes_of_shower_in_a_pause(edit heater: Heater) -> Int {
 
 test "a pause after a preheat outlasts another shower" {
   var plain = Heater(), preheated = Heater()
-  _ = preheated.request(:start(:preheat, 60))
+  _ = preheated.request(:start(:preheat, steps_in(60)))
   rest(edit preheated, 45)
   expect minutes_of_shower_in_a_pause(edit preheated)
     >= minutes_of_shower_in_a_pause(edit plain) + 8
@@ -103,8 +103,8 @@ test "a pause after a preheat outlasts another shower" {
 test "a pause that's declined leaves a preheat running" {
   var heater = Heater()
   shower(edit heater, 40)
-  expect heater.request(:start(:preheat, 60)) == :accepted
-  expect heater.request(:start(:pause, 60)) == :declined(:low_water)
+  expect heater.request(:start(:preheat, steps_in(60))) == :accepted
+  expect heater.request(:start(:pause, steps_in(60))) == :declined(:low_water)
   expect heater.controller.event?.kind == :preheat
 }
 
@@ -144,12 +144,12 @@ test "a tap or HOME starts the heating again at once" {
 
 test "a vacation ends a preheat and declines the next, and outlasts a pause" {
   var heater = Heater()
-  _ = heater.request(:start(:preheat, 60))
+  _ = heater.request(:start(:preheat, steps_in(60)))
   _ = heater.request(:vacation(2))
   expect heater.controller.last_ending == :stopped(:vacation)
-  expect heater.request(:start(:preheat, 60)) == :declined(:vacation)
+  expect heater.request(:start(:preheat, steps_in(60))) == :declined(:vacation)
 
-  expect heater.request(:start(:pause, 60)) == :accepted
+  expect heater.request(:start(:pause, steps_in(60))) == :accepted
   expect heater.request(:resume) == :accepted
   expect heater.controller.vacation.phase() == :waiting
 }
@@ -194,7 +194,7 @@ test "a heater that's reset without being mended trips again" {
 test "an event that meets no obstacle lasts to its last step, whatever else is done" {
   (kind, minutes) = (each(EventKind.all), each(1, 1_440))
   var heater = Heater()
-  expect heater.request(:start(kind, minutes)) == :accepted
+  expect heater.request(:start(kind, steps_in(minutes))) == :accepted
   for _ in 0..minutes * 6 {
     heater.set_minimum(150)
     heater.repair()
@@ -233,11 +233,11 @@ fn liters_of_shower(edit heater: Heater) -> Int {
 test "without more heat, a shower gets less than the usable water, since it mixes the layers" {
   var full = Heater()
   full.set_minimum(0)
-  expect full.request(:start(:pause, 600)) == :accepted
+  expect full.request(:start(:pause, steps_in(600))) == :accepted
   expect usable_liters(full) == 288 and liters_of_shower(edit full) == 232
 
   var low = Heater()
-  expect low.request(:start(:pause, 600)) == :accepted
+  expect low.request(:start(:pause, steps_in(600))) == :accepted
   while low.controller.is_paused() { low.step(1_500) }
 
   var unheated = copy low

@@ -1,8 +1,10 @@
+import ./requests { steps_in }
+
 fn press(edit state: State, line: Str) -> Text { run(edit state, parse(line)) }
 
 test "raising the minimum above what's left ends a pause at once" {
   var state = State()
-  _ = state.heater.request(:start(:pause, 600))
+  _ = state.heater.request(:start(:pause, steps_in(600)))
   _ = press(edit state, "TAP 100")
   expect press(edit state, "ADVANCE 10").contains(" event=pause ")
   expect press(edit state, "MINIMUM 200").contains(" event=none event_left_s=0 ended=low_water ")

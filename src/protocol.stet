@@ -1,5 +1,5 @@
 // Parses the lines that remote callers send. README.md lists the commands.
-import ./requests { Days, Minutes, Request }
+import ./requests { Days, Minutes, Request, steps_in }
 
 pub const max_line_size = 1_024
 
@@ -17,8 +17,8 @@ pub fn parse(line: [u8]) -> Command {
     ["LAYERS"] => :layers
     ["ENERGY"] => :energy
     ["WATCH"] => :watch
-    ["PAUSE", minutes] => :request(:start(:pause, parse_minutes(minutes)))
-    ["PREHEAT", minutes] => :request(:start(:preheat, parse_minutes(minutes)))
+    ["PAUSE", minutes] => :request(:start(:pause, steps_in(parse_minutes(minutes))))
+    ["PREHEAT", minutes] => :request(:start(:preheat, steps_in(parse_minutes(minutes))))
     ["RESUME"] => :request(:resume)
     ["VACATION", days] => :request(:vacation(parse_days(days)))
     ["HOME"] => :request(:home)

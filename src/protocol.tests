@@ -1,6 +1,6 @@
-expect parse("PAUSE 1") == :request(:start(:pause, 1))
-expect parse(" PAUSE  1440 ") == :request(:start(:pause, 1_440))
-expect parse("PREHEAT 90") == :request(:start(:preheat, 90))
+expect parse("PAUSE 1") == :request(:start(:pause, steps_in(1)))
+expect parse(" PAUSE  1440 ") == :request(:start(:pause, steps_in(1_440)))
+expect parse("PREHEAT 90") == :request(:start(:preheat, steps_in(90)))
 expect parse("RESUME") == :request(:resume)
 expect parse("VACATION 365") == :request(:vacation(365))
 expect parse("VACATION 366") fails :arguments

@@ -1,9 +1,10 @@
 import ./helpers { shower }
+import ./requests { steps_in }
 
 test "a second pause that ends as the first did still changes the headline" {
   var heater = Heater(), headlines = List<Headline>()
   for _ in 0..2 {
-    _ = heater.request(:start(:pause, 5))
+    _ = heater.request(:start(:pause, steps_in(5)))
     _ = heater.request(:resume)
     headlines.push(headline(heater))
   }

@@ -1,16 +1,24 @@
 // What remote callers may ask of the heater, and how it answers.
+import ./tank { steps_per_day, steps_per_minute }
 
 pub type Minutes = Int where 1 <= it <= 1_440
 pub type Days = Int where 1 <= it <= 365
 
-// The utility asks for an event, which lasts for some minutes.
+// The utility asks for an event, which lasts for some steps.
 pub type EventKind = pause | preheat
+pub type EventSteps = Int where 1 <= it <= steps_per_day
+
+pub fn steps_in(minutes: Minutes) -> EventSteps {
+  claim result * tank.step_seconds == minutes * 60
+
+  minutes * steps_per_minute
+}
 
 pub type Request =
-  | start(EventKind, Minutes)  // This replaces any event that's under way.
-  | resume                     // Ends the event.
-  | vacation(Days)             // This replaces any vacation that's under way.
-  | home                       // Ends the vacation.
+  | start(EventKind, EventSteps)  // This replaces any event that's under way.
+  | resume                        // Ends the event.
+  | vacation(Days)                // This replaces any vacation that's under way.
+  | home                          // Ends the vacation.
 
 // Why an event is declined, or is ended early.
 pub type Obstacle =

@@ -4,7 +4,7 @@ import ./controller { Minimum }
 import ./faults { Fault }
 import ./heater { Demand, Heater }
 import ./report
-import ./requests { Request }
+import ./requests { Request, steps_in }
 import ./state { State }
 import ./tank { steps_per_minute }
 
@@ -126,13 +126,13 @@ test "a preheat that has the time stores all the room that was offered" (
   var heater = live(happenings.filter(happening => happening is not :damage(_)))
   _ = heater.request(:home)
   if earlier_minutes is some(minutes) {
-    _ = heater.request(:start(:preheat, 1_440))
+    _ = heater.request(:start(:preheat, steps_in(1_440)))
     run(edit heater, minutes, 0)
-    _ = heater.request(:start(:pause, 1))
+    _ = heater.request(:start(:pause, steps_in(1)))
   }
 
   (offered, heated) = (offered_wh(heater), heater.tank.heated)
-  expect heater.request(:start(:preheat, 240)) == :accepted
+  expect heater.request(:start(:preheat, steps_in(240))) == :accepted
   while heater.powered() is not none { heater.step(0) }
 
   // The thermometers round down, which can add 21 Wh to the offer.
