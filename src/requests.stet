@@ -3,6 +3,7 @@ import ./tank { steps_per_day, steps_per_minute }
 
 pub type Minutes = Int where 1 <= it <= 1_440
 pub type Days = Int where 1 <= it <= 365
+pub type BookingId = Int
 
 // The utility asks for an event, which lasts for some steps.
 pub type EventKind = pause | preheat

@@ -1,12 +1,17 @@
-// What the server saves, which is the whole simulation: the heater, its household and their time.
+// What the server saves, which is the whole simulation: the heater, its household, its bookings
+// and their time.
 import server/saved_state
 import server/store
+import ./booking { Window }
 import ./heater { Heater }
 import ./household { Household }
+import ./requests { BookingId }
+import ./schedule { Schedule }
 
 pub type State {
   pub heater: Heater = Heater(),
   pub household: Household = Household(),
+  pub readonly schedule: Schedule = Schedule(),
   pub readonly steps: Size = 0,  // since midnight on the first day
 }
 
@@ -33,5 +38,10 @@ pub fn State.advance(edit self, steps: Size) {
   for _ in 0..steps {
     @heater.step(@household.draw(@steps))
     @steps += 1
+    @schedule.follow(@steps)
   }
 }
+
+pub fn State.book(edit self, window: Window) -> BookingId { @schedule.book(window, @steps) }
+
+pub fn State.cancel(edit self, id: BookingId) { @schedule.cancel(id) }

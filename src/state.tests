@@ -29,3 +29,12 @@ test "the store refuses to clear a trip in any way but by the button" {
   expect is_allowed(state => state.heater.repair())
   expect not is_allowed(state => { state.heater = Heater() })
 }
+
+test "a booking is active from its window's first step, and done after its last" {
+  var state = State()
+  id = state.book(Window { start: 6, minutes: 1 })
+  for (steps, stage) in [(5, "waiting"), (1, "active"), (5, "active"), (1, "done")] {
+    state.advance(steps)
+    expect state.schedule.find(id)?.stage.name == stage
+  }
+}

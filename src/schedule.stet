@@ -1,0 +1,63 @@
+// The bookings that are open, and those that closed last.
+import bytes { Bytes }
+import ./booking { Booking, Stage, Window }
+import ./requests { BookingId }
+import ./tank { steps_per_day }
+
+const max_steps_ahead = 7 * steps_per_day
+const max_open = 20
+const max_closed = 100
+
+// Why a booking can't be made or cancelled.
+pub type Refusal =
+  | out_of_range  // The window has started, or is too far ahead.
+  | overlap
+  | too_many
+  | unknown_id
+  | closed
+
+pub type Schedule {
+  pub readonly open: List<Booking> = [],    // earliest window first
+  pub readonly closed: List<Booking> = [],  // in the order that they closed
+  pub readonly last_id: BookingId = 0,
+}
+
+pub Schedule is Bytes
+
+pub fn Schedule.new() -> Schedule { Schedule {} }
+
+pub fn Schedule.find(self, id: BookingId) -> Booking? {
+  @open.first_where(entry => entry.id == id) else @closed.first_where(entry => entry.id == id)
+}
+
+pub fn Schedule.book(edit self, window: Window, now: Size) -> BookingId {
+  if not (now < window.start <= now + max_steps_ahead) { fail Refusal.out_of_range }
+  if @open.any(entry => entry.window.overlaps(window)) { fail Refusal.overlap }
+  if @open.size >= max_open { fail Refusal.too_many }
+
+  @last_id += 1
+  at = @open.find_where(entry => entry.window.start > window.start) else @open.size
+  @open.insert(at, Booking { id: @last_id, window })
+  @last_id
+}
+
+pub fn Schedule.cancel(edit self, id: BookingId) {
+  at = @open.find_where(entry => entry.id == id) else {
+    fail if @find(id) is none { Refusal.unknown_id } else { Refusal.closed }
+  }
+
+  @close(at, :cancelled)
+}
+
+// Does what the bookings call for at this time. Only the earliest one can call for anything.
+pub fn Schedule.follow(edit self, now: Size) {
+  if @open.first() is some(first) and first.window.end() <= now { @close(0, :done) }
+  if edit @open.first() is some(first) and first.window.start <= now { first.stage = :active }
+}
+
+fn Schedule.close(edit self, at: Size, stage: Stage) {
+  require at < @open.size
+
+  @closed.push(Booking { ..@open.remove(at), stage })
+  if @closed.size > max_closed { _ = @closed.remove(0) }
+}
