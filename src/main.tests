@@ -204,7 +204,7 @@ test "a request that was written but not synced is reported as uncertain" {
 
 // The replies to every command that only looks, remote or at the panel.
 fn look() -> List<Text> {
-  [ask("STATUS"), ask("LAYERS"), ask("ENERGY"), ask("WATCH"), at_panel("STATUS")]
+  [ask("STATUS"), ask("LAYERS"), ask("ENERGY"), ask("WATCH"), ask("BOOKINGS"), at_panel("STATUS")]
 }
 
 test "a failing disk changes nothing in what callers and the panel are shown" {
@@ -568,5 +568,69 @@ test "the lower element by itself still heats to 55 degrees" {
     press(["AWAY", "BREAK upper_element", "TAP 250", "ADVANCE 240"])
     expect_status("element=none usable_l=261 alarms=upper_element")
     expect ask("LAYERS").starts_with("OK 54.9 ")
+  })
+}
+
+// ## Bookings
+
+// The family is away, so only TAP draws water.
+fn with_empty_house(scenario: fn()) {
+  with_server(() => {
+    press(["AWAY"])
+    scenario()
+  })
+}
+
+test "bookings are checked, listed by their windows and cancelled, and no id is reused" {
+  with_empty_house(() => {
+    for window in ["1 00:00 60", "8 00:01 60", "1 6:00 60", "1 24:00 60", "1 06:00 1441"] {
+      expect ask("BOOK {window}") == "ERR arguments"
+    }
+
+    expect ask("BOOKING 1") == "ERR arguments" and ask("CANCEL 1") == "ERR arguments"
+    expect ask("BOOKINGS") == "OK open=none"
+    expect ask("BOOK 8 00:00 60") == "OK id=1"
+    expect ask("BOOK 1 23:00 120") == "OK id=2"
+    expect ask("BOOK 2 00:59 5") == "DECLINED overlap"
+    expect ask("BOOK 2 01:00 5") == "OK id=3"
+    expect ask("BOOKINGS") == "OK open=2,3,1"
+    expect ask("CANCEL 2") == "OK"
+    expect ask("CANCEL 2") == "DECLINED closed"
+    expect ask("BOOK 1 23:00 120") == "OK id=4"
+  })
+}
+
+test "the heater keeps 100 closed bookings, and takes 20 open ones" {
+  with_empty_house(() => {
+    sign_in("utility")
+    for id in 1..=101 {
+      expect send("utility", "BOOK 2 06:00 60") == "OK id={id}"
+      expect send("utility", "CANCEL {id}") == "OK"
+    }
+
+    expect ask("BOOKING 1") == "ERR arguments"
+    expect ask("BOOKING 2").words().has("state=cancelled")
+    for hour in 1..=20 {
+      expect ask("BOOK 3 {hour.zero_pad(2)}:00 30") == "OK id={101 + hour}"
+    }
+
+    expect ask("BOOK 3 21:00 30") == "DECLINED too_many"
+    expect ask("BOOK 3 01:00 30") == "DECLINED overlap"
+  })
+}
+
+test "of callers that book the same time at once, just one gets it, and just one can cancel it" {
+  with_server(() => {
+    for i in 0..3 { sign_in("caller-{i}") }
+    (booked, cancelled) = simulate(
+      only: [],
+      () => (
+        tasks.map_index(3, i => send("caller-{i}", "BOOK 1 01:0{i} 60")),
+        tasks.map_index(3, i => send("caller-{i}", "CANCEL 1")),
+      ),
+    )
+    expect booked.sorted() == ["DECLINED overlap", "DECLINED overlap", "OK id=1"]
+    expect cancelled.sorted() == ["DECLINED closed", "DECLINED closed", "OK"]
+    expect ask("BOOKINGS") == "OK open=none" and status("event") == "none"
   })
 }

@@ -1,9 +1,14 @@
 // Parses the lines that remote callers send. README.md lists the commands.
-import ./requests { Days, Minutes, Request, steps_in }
+import ./booking { Window }
+import ./requests { BookingId, Days, Minutes, Request, steps_in }
+import ./tank { steps_per_day, steps_per_hour, steps_per_minute }
 
 pub const max_line_size = 1_024
 
-pub type Command = status | layers | energy | watch | request(Request)
+pub type Command = status | layers | energy | watch | bookings | booking(BookingId) | change(Change)
+
+// A command that has to be saved before it's answered.
+pub type Change = request(Request) | book(Window) | cancel(BookingId)
 
 // The caller gets "ERR" and the case's name.
 pub type BadLine =
@@ -17,14 +22,19 @@ pub fn parse(line: [u8]) -> Command {
     ["LAYERS"] => :layers
     ["ENERGY"] => :energy
     ["WATCH"] => :watch
-    ["PAUSE", minutes] => :request(:start(:pause, steps_in(parse_minutes(minutes))))
-    ["PREHEAT", minutes] => :request(:start(:preheat, steps_in(parse_minutes(minutes))))
-    ["RESUME"] => :request(:resume)
-    ["VACATION", days] => :request(:vacation(parse_days(days)))
-    ["HOME"] => :request(:home)
+    ["PAUSE", minutes] => :change(:request(:start(:pause, steps_in(parse_minutes(minutes)))))
+    ["PREHEAT", minutes] => :change(:request(:start(:preheat, steps_in(parse_minutes(minutes)))))
+    ["RESUME"] => :change(:request(:resume))
+    ["VACATION", days] => :change(:request(:vacation(parse_days(days))))
+    ["HOME"] => :change(:request(:home))
+    ["BOOK", day, time, minutes] =>
+      :change(:book(Window { start: parse_start(day, time), minutes: parse_minutes(minutes) }))
+    ["CANCEL", id] => :change(:cancel(parse_number(id)))
+    ["BOOKINGS"] => :bookings
+    ["BOOKING", id] => :booking(parse_number(id))
     [
       "STATUS" | "LAYERS" | "ENERGY" | "WATCH" | "PAUSE" | "PREHEAT" | "RESUME" | "VACATION"
-        | "HOME",
+        | "HOME" | "BOOK" | "CANCEL" | "BOOKINGS" | "BOOKING",
       ..,
     ] => fail BadLine.arguments
     else => fail BadLine.unknown
@@ -38,3 +48,18 @@ fn parse_minutes(word: Str) -> Minutes {
 }
 
 fn parse_days(word: Str) -> Days { Days.of(parse_number(word)) else fail BadLine.arguments }
+
+// Reads a day and HH:MM, as steps since midnight on day 1.
+fn parse_start(day: Str, time: Str) -> Size {
+  [hour, minute] = time.split(':').list() else fail BadLine.arguments
+  since_midnight = parse_two_digits(hour, below: 24) * steps_per_hour
+    + parse_two_digits(minute, below: 60) * steps_per_minute
+  Size.of((i128(parse_number(day)) - 1) * steps_per_day + since_midnight)
+    else fail BadLine.arguments
+}
+
+fn parse_two_digits(word: Str, below: Int) -> Int {
+  number = parse_number(word)
+  if word.size != 2 or number >= below { fail BadLine.arguments }
+  number
+}

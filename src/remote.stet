@@ -6,10 +6,9 @@ import server/listener
 import server/rules
 import server/saved_state
 import ./heater { Heater }
-import ./protocol { max_line_size }
+import ./protocol { Change, max_line_size }
 import ./report
-import ./requests { Request }
-import ./state { database }
+import ./state { State, database }
 
 pub const options: listener.Options = listener.Options {
   idle_timeout: 5m,
@@ -60,7 +59,13 @@ pub fn handle_connection(edit connection: listener.Connection, tokens: config.To
         connection.idle_timeout = forever  // It may only listen from now on.
         "OK {report.status(state)}"
       }
-      :request(request) => carry_out(request)
+      :bookings => "OK {report.open_ids(state.schedule)}"
+      :booking(id) => if state.schedule.find(id) is some(found) {
+        "OK {report.record(found)}"
+      } else {
+        report.refusal(:unknown_id)
+      }
+      :change(change) => carry_out(change)
     }
 
     connection.send("{reply}\n")
@@ -86,15 +91,28 @@ fn sign_in(edit connection: listener.Connection, tokens: config.Tokens) -> Bool 
 }
 
 // Returns the reply, once the outcome is on disk.
-fn carry_out(request: Request) -> Text {
-  claim if result == "OK" { saved_state.Database.change returned _ }
+fn carry_out(change: Change) -> Text {
+  claim if result.starts_with("OK") { saved_state.Database.change returned _ }
 
-  answer = database.change(rules.no_caller(), (state, _) => state.heater.request(request)) catch e {
+  database.change(rules.no_caller(), (state, _) => apply(edit state, change)) catch e {
     Log.line("can't save a request: {e}")
-    return report.unsaved(e)
+    report.unsaved(e)
   }
+}
 
-  report.answer(answer)
+// Returns the reply.
+fn apply(edit state: State, change: Change) -> Text {
+  match change {
+    :request(request) => report.answer(state.heater.request(request))
+    :book(window) => {
+      id = state.book(window) catch e { return report.refusal(e) }
+      "OK id={id}"
+    }
+    :cancel(id) => {
+      state.cancel(id) catch e { return report.refusal(e) }
+      "OK"
+    }
+  }
 }
 
 // Sends the status whenever its headline changes, until the caller sends a line. A caller that

@@ -1,8 +1,10 @@
 // Words what the heater tells its callers.
 import error
+import ./booking { Booking }
 import ./faults { Fault }
 import ./heater { Heater }
 import ./requests { Answer, Ending }
+import ./schedule { Refusal, Schedule }
 import ./state { State }
 import ./tank { Tank, step_seconds, steps_per_day, steps_per_minute }
 import ./thermostat
@@ -46,8 +48,7 @@ pub fn status(state: State) -> Text {
   controller = heater.controller
   readings = controller.readings
   fields: List<Text> = [
-    "day={state.steps / steps_per_day + 1}",
-    "time={time_of_day(state.steps)}",
+    day_and_time(state.steps),
     "element={heater.powered()?.name else "none"}",
     "usable_l={readings.usable_ml() / 1_000}",
     "minimum_l={controller.minimum}",
@@ -75,6 +76,28 @@ pub fn energy(water: Tank) -> Text {
   "{sources} stored_j={water.layers.sum()} used_j={water.used} lost_j={water.lost}"
 }
 
+pub fn open_ids(bookings: Schedule) -> Text {
+  ids = bookings.open.map(entry => "{entry.id}")
+  "open={if ids.is_empty() { "none" } else { ids.join(",") }}"
+}
+
+pub fn record(entry: Booking) -> Text {
+  fields: List<Text> = [
+    "id={entry.id}",
+    day_and_time(entry.window.start),
+    "minutes={entry.window.minutes}",
+    "state={entry.stage.name}",
+  ]
+  fields.join(" ")
+}
+
+pub table refusal(reason: Refusal) -> Str {
+  :out_of_range or :unknown_id => "ERR arguments"
+  :overlap                     => "DECLINED overlap"
+  :too_many                    => "DECLINED too_many"
+  :closed                      => "DECLINED closed"
+}
+
 pub fn answer(given: Answer) -> Text {
   match given {
     :accepted => "OK"
@@ -99,6 +122,8 @@ fn ending_name(ending: Ending?) -> Text {
 fn alarm_names(alarms: Set<Fault>) -> Text {
   if alarms.is_empty() { "none" } else { alarms.map(fault => fault.name).join(",") }
 }
+
+fn day_and_time(steps: Size) -> Text { "day={steps / steps_per_day + 1} time={time_of_day(steps)}" }
 
 fn time_of_day(steps: Size) -> Text {
   minutes = (steps % steps_per_day) / steps_per_minute
