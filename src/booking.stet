@@ -1,4 +1,6 @@
 // A pause that's booked ahead, and the record of what it delivered.
+import ./controller { Event }
+import ./heater { Heater }
 import ./requests { BookingId, Minutes, steps_in }
 
 // Times are in steps since midnight on the first day.
@@ -14,4 +16,30 @@ pub fn Window.overlaps(self, other: Window) -> Bool {
 // A booking is open in the first two stages, and closed in the rest.
 pub type Stage = waiting | active | done | cancelled | overridden
 
-pub data Booking { id: BookingId, window: Window, stage: Stage = :waiting }
+pub data Booking {
+  id: BookingId,
+  window: Window,
+  stage: Stage = :waiting,
+
+  // What it has delivered.
+  paused_steps: Size = 0,
+  window_joules: Int = 0,
+}
+
+pub fn Booking.owns(self, event: Event?) -> Bool { event?.booking == @id }
+
+// Counts a step, in which this event was under way and the elements gave this much heat.
+pub fn Booking.record_step(edit self, event: Event?, joules: Int) {
+  if @stage is :active { @window_joules += joules }
+  if @owns(event) { @paused_steps += 1 }
+}
+
+// Starts any event that's due. This is for the earliest open booking.
+pub fn Booking.follow(edit self, edit heater: Heater, now: Size) {
+  require now < @window.end()
+
+  if now >= @window.start and @stage is :waiting {
+    @stage = :active
+    _ = heater.request(:start(:pause, @window.end() - now), @id)
+  }
+}

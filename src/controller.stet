@@ -1,7 +1,7 @@
 // The heater's decisions. It knows the tank only through the sensors.
 import bytes { Bytes }
 import ./diagnosis { Diagnosis }
-import ./requests { Answer, Ending, EventKind, Obstacle, Request }
+import ./requests { Answer, BookingId, Ending, EventKind, Obstacle, Request }
 import ./sensors { Readings }
 import ./tank { Element, Temperature }
 import ./thermostat
@@ -11,7 +11,11 @@ import ./vacation { Vacation }
 // any minimum can be met.
 pub type Minimum = Int where 0 <= it <= 200
 
-pub data Event { kind: EventKind, steps_left: Size }
+pub data Event {
+  kind: EventKind,
+  steps_left: Size,
+  booking: BookingId? = none,  // the one that started it, unless a caller did
+}
 
 pub type Controller {
   pub readonly readings: Readings,
@@ -94,11 +98,11 @@ pub fn Controller.step(edit self, readings: Readings) {
   @decide()
 }
 
-pub fn Controller.request(edit self, request: Request) -> Answer {
+pub fn Controller.request(edit self, request: Request, booking: BookingId?) -> Answer {
   match request {
     :start(kind, steps) => {
       if @obstacle_to(kind) is some(obstacle) { return :declined(obstacle) }
-      @event = Event { kind, steps_left: steps }
+      @event = Event { kind, steps_left: steps, booking }
       @events_started += 1
       @last_ending = none
 
@@ -195,6 +199,9 @@ pub spec fn carries_on(before: Controller, after: Controller, steps: Int) -> Boo
   if is_obstructed(after, was.kind) {
     now is none and ending is some(:stopped(cause)) and stands_in_the_way(after, cause, was.kind)
   } else {
-    now is some(event) and event.kind == was.kind and event.steps_left == was.steps_left - steps
+    now is some(event)
+      and event.kind == was.kind
+      and event.booking == was.booking
+      and event.steps_left == was.steps_left - steps
   }
 }

@@ -2,8 +2,8 @@
 // whether the rule held. Nothing calls them.
 part of heater
 
-// What callers ask for before a step, and what the taps draw in it.
-pub data Outside { requests: List<Request>, demand: Demand }
+// What callers and bookings ask for before a step, and what the taps draw in it.
+pub data Outside { requests: List<(Request, BookingId?)>, demand: Demand }
 
 // A burned-out element is reported by the time that it has been switched on for a minute, which is
 // the length of the shortest preheat.
@@ -54,11 +54,11 @@ pub fn finds_a_leak(edit heater: Heater, nine_minutes: [Outside; 54]) -> Bool {
 }
 
 // No request touches the books, so a caller can't wipe them.
-fn take_requests(edit heater: Heater, requests: [Request]) {
+fn take_requests(edit heater: Heater, requests: [(Request, BookingId?)]) {
   claim identical(heater.controller.diagnosis, old heater.controller.diagnosis)
   claim identical(heater.tank, old heater.tank) and identical(heater.faults, old heater.faults)
 
-  for request in requests { _ = heater.request(request) }
+  for (request, booking) in requests { _ = heater.request(request, booking) }
 }
 
 fn has_alarm(heater: Heater, fault: Fault) -> Bool { heater.controller.diagnosis.alarms.has(fault) }

@@ -5,7 +5,7 @@ import bytes { Bytes }
 import ./controller { Controller, Minimum, carries_on, is_obstructed, stands_in_the_way }
 import ./diagnosis
 import ./faults { Fault, burnout_of }
-import ./requests { Answer, Request }
+import ./requests { Answer, BookingId, Request }
 import ./sensors
 import ./tank { Element, Tank, layer_count }
 
@@ -265,8 +265,8 @@ fn hot_share(demand: Demand, water: Tank) -> Demand {
   if water.hottest() <= wanted { demand } else { (demand * wanted).ceil_div(water.hottest()) }
 }
 
-// This is all that a remote caller can do to the heater.
-pub fn Heater.request(edit self, request: Request) -> Answer {
+// This is all that a remote caller or a booking can do to the heater.
+pub fn Heater.request(edit self, request: Request, booking: BookingId? = none) -> Answer {
   claim if result is :declined(_) { identical(self, old self) }
   claim @controller.minimum == old @controller.minimum
 
@@ -282,6 +282,7 @@ pub fn Heater.request(edit self, request: Request) -> Answer {
     @controller.event is some(event)
       and event.kind == kind
       and event.steps_left == steps
+      and event.booking == booking
       and @controller.events_started == old @controller.events_started + 1
   }
 
@@ -305,7 +306,7 @@ pub fn Heater.request(edit self, request: Request) -> Answer {
     :start(_, _) | :resume => old @controller.vacation.steps_left * tank.step_seconds
   }
 
-  @controller.request(request)
+  @controller.request(request, booking)
 }
 
 // ## What can only be done at the heater

@@ -634,3 +634,62 @@ test "of callers that book the same time at once, just one gets it, and just one
     expect ask("BOOKINGS") == "OK open=none" and status("event") == "none"
   })
 }
+
+// The booking's record has each of these fields.
+fn expect_record(id: Int, fields: Str) {
+  shown = ask("BOOKING {id}")
+  for field in fields.words() { expect shown.words().has(field) }
+}
+
+test "a booking replaces a caller's event with its pause, and hands over to a window that touches" {
+  with_empty_house(() => {
+    expect ask("{each("PAUSE", "PREHEAT")} 600") == "OK"
+    expect ask("BOOK 1 00:10 20") == "OK id=1" and ask("BOOK 1 00:30 5") == "OK id=2"
+    press(["ADVANCE 10"])
+    expect_status("element=none event=pause event_left_s=1200")
+    press(["ADVANCE 20"])
+    expect_status("element=none event=pause event_left_s=300")
+    press(["ADVANCE 5"])
+    expect_status("event=none ended=completed")
+    expect_record(1, "state=done paused_s=1200 window_wh=0")
+    expect_record(2, "state=done paused_s=300 window_wh=0")
+  })
+}
+
+test "a caller's event or RESUME overrides a booking in its window, but not before" {
+  (line, event) = each(("PAUSE 90", "pause"), ("PREHEAT 90", "preheat"), ("RESUME", "none"))
+  with_empty_house(() => {
+    expect ask("BOOK 1 00:10 60") == "OK id=1" and ask(line) == "OK"
+    press(["ADVANCE 15"])
+    expect ask(line) == "OK"
+    press(["ADVANCE 60"])
+    expect_status("event={event}")
+    expect_record(1, "state=overridden paused_s=300 window_wh=0")
+  })
+}
+
+test "a vacation, HOME and a request that's declined override nothing" {
+  with_empty_house(() => {
+    expect ask("BOOK 1 00:10 60") == "OK id=1"
+    press(["ADVANCE 15"])
+    expect ask("VACATION 2") == "OK" and ask("PREHEAT 5") == "DECLINED vacation"
+    expect ask("HOME") == "OK"
+    expect_status("event=pause event_left_s=3300")
+    expect_record(1, "state=active")
+  })
+}
+
+test "CANCEL ends the booking's own event, and leaves any other" {
+  with_empty_house(() => {
+    expect ask("PAUSE 5") == "OK"
+    for id in 1..=3 { expect ask("BOOK 1 00:{id}0 10") == "OK id={id}" }
+    expect ask("CANCEL 1") == "OK"
+    expect_status("event=pause event_left_s=300")
+    press(["ADVANCE 21"])
+    expect ask("CANCEL 3") == "OK"
+    expect_status("event=pause event_left_s=540")
+    expect ask("CANCEL 2") == "OK"
+    expect_status("event=none ended=resumed")
+    expect_record(2, "state=cancelled paused_s=60")
+  })
+}

@@ -60,6 +60,7 @@ fn run(edit state: State, action: Action) -> Text {
     :advance(minutes) => state.advance(minutes * steps_per_minute)
   }
 
+  state.follow_bookings()
   "OK {report.status(state)}"
 }
 

@@ -103,7 +103,7 @@ fn carry_out(change: Change) -> Text {
 // Returns the reply.
 fn apply(edit state: State, change: Change) -> Text {
   match change {
-    :request(request) => report.answer(state.heater.request(request))
+    :request(request) => report.answer(state.request(request))
     :book(window) => {
       id = state.book(window) catch e { return report.refusal(e) }
       "OK id={id}"

@@ -87,6 +87,8 @@ pub fn record(entry: Booking) -> Text {
     day_and_time(entry.window.start),
     "minutes={entry.window.minutes}",
     "state={entry.stage.name}",
+    "paused_s={entry.paused_steps * step_seconds}",
+    "window_wh={entry.window_joules / joules_per_watt_hour}",
   ]
   fields.join(" ")
 }

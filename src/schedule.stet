@@ -1,6 +1,8 @@
 // The bookings that are open, and those that closed last.
 import bytes { Bytes }
 import ./booking { Booking, Stage, Window }
+import ./controller { Event }
+import ./heater { Heater }
 import ./requests { BookingId }
 import ./tank { steps_per_day }
 
@@ -49,10 +51,19 @@ pub fn Schedule.cancel(edit self, id: BookingId) {
   @close(at, :cancelled)
 }
 
+// Closes the booking whose window this is, if there is one.
+pub fn Schedule.override(edit self) {
+  if @open.first()?.stage == :active { @close(0, :overridden) }
+}
+
+pub fn Schedule.record_step(edit self, event: Event?, joules: Int) {
+  for edit entry in @open { entry.record_step(event, joules) }
+}
+
 // Does what the bookings call for at this time. Only the earliest one can call for anything.
-pub fn Schedule.follow(edit self, now: Size) {
+pub fn Schedule.follow(edit self, edit heater: Heater, now: Size) {
   if @open.first() is some(first) and first.window.end() <= now { @close(0, :done) }
-  if edit @open.first() is some(first) and first.window.start <= now { first.stage = :active }
+  if edit @open.first() is some(first) { first.follow(edit heater, now) }
 }
 
 fn Schedule.close(edit self, at: Size, stage: Stage) {

@@ -5,7 +5,7 @@ import server/store
 import ./booking { Window }
 import ./heater { Heater }
 import ./household { Household }
-import ./requests { BookingId }
+import ./requests { Answer, BookingId, Request }
 import ./schedule { Schedule }
 
 pub type State {
@@ -35,13 +35,38 @@ pub fn State.new() -> State { State {} }
 pub fn State.advance(edit self, steps: Size) {
   claim if old @heater.is_tripped { @heater.is_tripped }
 
-  for _ in 0..steps {
-    @heater.step(@household.draw(@steps))
-    @steps += 1
-    @schedule.follow(@steps)
-  }
+  for _ in 0..steps { @step() }
 }
 
-pub fn State.book(edit self, window: Window) -> BookingId { @schedule.book(window, @steps) }
+fn State.step(edit self) {
+  (event, heated) = (@heater.controller.event, @heater.tank.heated)
+  @heater.step(@household.draw(@steps))
+  @steps += 1
+  @schedule.record_step(event, @heater.tank.heated - heated)
+  @follow_bookings()
+}
 
-pub fn State.cancel(edit self, id: BookingId) { @schedule.cancel(id) }
+pub fn State.request(edit self, request: Request) -> Answer {
+  answer = @heater.request(request)
+  if answer is :accepted {
+    if request is :start(_, _) | :resume { @schedule.override() }
+    @follow_bookings()
+  }
+
+  answer
+}
+
+pub fn State.book(edit self, window: Window) -> BookingId {
+  id = @schedule.book(window, @steps)
+  @follow_bookings()
+  id
+}
+
+pub fn State.cancel(edit self, id: BookingId) {
+  @schedule.cancel(id)
+  if @heater.controller.event?.booking == id { _ = @heater.request(:resume) }
+  @follow_bookings()
+}
+
+// Every step and every command ends with this.
+pub fn State.follow_bookings(edit self) { @schedule.follow(edit @heater, @steps) }
