@@ -1,7 +1,9 @@
 // A pause that's booked ahead, and the record of what it delivered.
-import ./controller { Event }
+import ./controller { Controller, Event }
 import ./heater { Heater }
-import ./requests { BookingId, Minutes, steps_in }
+import ./requests { BookingId, EventKind, Minutes, steps_in }
+
+const preheat_lead_steps = steps_in(120)
 
 // Times are in steps since midnight on the first day.
 pub data Window { start: Size, minutes: Minutes }
@@ -20,26 +22,39 @@ pub data Booking {
   id: BookingId,
   window: Window,
   stage: Stage = :waiting,
+  has_preheated: Bool = false,
 
   // What it has delivered.
   paused_steps: Size = 0,
+  preheat_joules: Int = 0,
   window_joules: Int = 0,
 }
 
-pub fn Booking.owns(self, event: Event?) -> Bool { event?.booking == @id }
+fn Booking.owns(self, event: Event?, kind: EventKind) -> Bool {
+  event?.booking == @id and event?.kind == kind
+}
 
 // Counts a step, in which this event was under way and the elements gave this much heat.
 pub fn Booking.record_step(edit self, event: Event?, joules: Int) {
   if @stage is :active { @window_joules += joules }
-  if @owns(event) { @paused_steps += 1 }
+  if @owns(event, :pause) { @paused_steps += 1 }
+  if @owns(event, :preheat) { @preheat_joules += joules }
 }
 
 // Starts any event that's due. This is for the earliest open booking.
 pub fn Booking.follow(edit self, edit heater: Heater, now: Size) {
   require now < @window.end()
 
-  if now >= @window.start and @stage is :waiting {
+  if now < @window.start {
+    if @is_preheat_due(heater.controller, now) {
+      @has_preheated = heater.request(:start(:preheat, @window.start - now), @id) is :accepted
+    }
+  } else if @stage is :waiting {
     @stage = :active
     _ = heater.request(:start(:pause, @window.end() - now), @id)
   }
+}
+
+fn Booking.is_preheat_due(self, controller: Controller, now: Size) -> Bool {
+  @window.start - now <= preheat_lead_steps and not @has_preheated and controller.event is none
 }

@@ -693,3 +693,57 @@ test "CANCEL ends the booking's own event, and leaves any other" {
     expect_record(2, "state=cancelled paused_s=60")
   })
 }
+
+test "a booking's preheat waits for a caller's event and an earlier booking, and runs only once" {
+  with_empty_house(() => {
+    expect ask("PAUSE 300") == "OK"
+    expect ask("BOOK 1 06:00 60") == "OK id=1" and ask("BOOK 1 07:30 60") == "OK id=2"
+    press(["ADVANCE 270"])
+    expect_status("event=pause event_left_s=1800")
+    press(["ADVANCE 30"])
+    expect_status("event=preheat event_left_s=3600")
+
+    press(["ADVANCE 90"])
+    expect ask("RESUME") == "OK"
+    expect_record(1, "state=overridden paused_s=1800 preheat_wh=3437 window_wh=0")
+    expect_status("event=preheat event_left_s=3600")
+
+    expect ask("RESUME") == "OK"
+    press(["ADVANCE 59"])
+    expect_status("event=none")
+    press(["ADVANCE 1"])
+    expect_status("event=pause event_left_s=3600")
+
+    expect ask("CANCEL 2") == "OK"
+    expect_status("event=none ended=resumed")
+    expect_record(2, "state=cancelled paused_s=0")
+  })
+}
+
+test "a booking's preheat waits for a vacation to end, and doesn't start again after another" {
+  with_empty_house(() => {
+    expect ask("VACATION 2") == "OK" and ask("BOOK 1 02:00 60") == "OK id=1"
+    press(["ADVANCE 60"])
+    expect_status("event=none")
+    expect ask("HOME") == "OK"
+    expect_status("event=preheat event_left_s=3600")
+    expect ask("VACATION 2") == "OK" and ask("HOME") == "OK"
+    expect_status("event=none ended=vacation")
+    press(["ADVANCE 60"])
+    expect_status("usable_l=287 event=pause event_left_s=3600")
+    expect_record(1, "preheat_wh=0")
+  })
+}
+
+test "a preheat stays its own booking's when an earlier window is booked" {
+  with_empty_house(() => {
+    expect ask("BOOK 1 02:00 60") == "OK id=1" and ask("BOOK 1 01:00 30") == "OK id=2"
+    press(["ADVANCE 10"])
+    expect_status("event=preheat event_left_s=6600")
+    expect ask("CANCEL 1") == "OK"
+    expect_status("event=preheat event_left_s=3000")
+    press(["ADVANCE 4"])
+    expect_record(1, "state=cancelled preheat_wh=750")
+    expect_record(2, "state=waiting preheat_wh=300")
+  })
+}
