@@ -5,6 +5,10 @@ import ./requests { BookingId, EventKind, Minutes, steps_in }
 
 const preheat_lead_steps = steps_in(120)
 
+// After an obstacle, a pause waits for these, so that it isn't cut again at once.
+const retry_spare_liters = 50
+const retry_wait_steps = steps_in(15)
+
 // Times are in steps since midnight on the first day.
 pub data Window { start: Size, minutes: Minutes }
 
@@ -23,9 +27,12 @@ pub data Booking {
   window: Window,
   stage: Stage = :waiting,
   has_preheated: Bool = false,
+  was_pausing: Bool = false,  // when it last looked at the heater
+  last_cut_at: Size? = none,
 
   // What it has delivered.
   paused_steps: Size = 0,
+  cuts: Size = 0,
   preheat_joules: Int = 0,
   window_joules: Int = 0,
 }
@@ -41,7 +48,7 @@ pub fn Booking.record_step(edit self, event: Event?, joules: Int) {
   if @owns(event, :preheat) { @preheat_joules += joules }
 }
 
-// Starts any event that's due. This is for the earliest open booking.
+// Starts any event that's due, and notices a cut. This is for the earliest open booking.
 pub fn Booking.follow(edit self, edit heater: Heater, now: Size) {
   require now < @window.end()
 
@@ -51,10 +58,28 @@ pub fn Booking.follow(edit self, edit heater: Heater, now: Size) {
     }
   } else if @stage is :waiting {
     @stage = :active
-    _ = heater.request(:start(:pause, @window.end() - now), @id)
+    @try_pause(edit heater, now)
+  } else if @was_pausing {
+    // A caller that ended the pause would have closed the booking, so this was an obstacle.
+    if not @owns(heater.controller.event, :pause) {
+      @was_pausing = false
+      @last_cut_at = now
+      @cuts += 1
+    }
+  } else if @is_retry_due(heater.controller, now) {
+    @try_pause(edit heater, now)
   }
+}
+
+fn Booking.try_pause(edit self, edit heater: Heater, now: Size) {
+  @was_pausing = heater.request(:start(:pause, @window.end() - now), @id) is :accepted
 }
 
 fn Booking.is_preheat_due(self, controller: Controller, now: Size) -> Bool {
   @window.start - now <= preheat_lead_steps and not @has_preheated and controller.event is none
+}
+
+fn Booking.is_retry_due(self, controller: Controller, now: Size) -> Bool {
+  if @last_cut_at is some(cut_at) and now - cut_at < retry_wait_steps { return false }
+  controller.readings.usable_ml() >= (controller.minimum + retry_spare_liters) * 1_000
 }

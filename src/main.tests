@@ -705,7 +705,7 @@ test "a booking's preheat waits for a caller's event and an earlier booking, and
 
     press(["ADVANCE 90"])
     expect ask("RESUME") == "OK"
-    expect_record(1, "state=overridden paused_s=1800 preheat_wh=3437 window_wh=0")
+    expect_record(1, "state=overridden paused_s=1800 cuts=0 preheat_wh=3437 window_wh=0")
     expect_status("event=preheat event_left_s=3600")
 
     expect ask("RESUME") == "OK"
@@ -731,7 +731,7 @@ test "a booking's preheat waits for a vacation to end, and doesn't start again a
     expect_status("event=none ended=vacation")
     press(["ADVANCE 60"])
     expect_status("usable_l=287 event=pause event_left_s=3600")
-    expect_record(1, "preheat_wh=0")
+    expect_record(1, "cuts=0 preheat_wh=0")
   })
 }
 
@@ -745,5 +745,88 @@ test "a preheat stays its own booking's when an earlier window is booked" {
     press(["ADVANCE 4"])
     expect_record(1, "state=cancelled preheat_wh=750")
     expect_record(2, "state=waiting preheat_wh=300")
+  })
+}
+
+test "a booking preheats, pauses and reports what it delivered, and a watcher hears of each" {
+  with_empty_house(() => {
+    start_watching()
+    expect ask("BOOK 1 06:00 240") == "OK id=1"
+    press(["ADVANCE 239"])
+    expect_status("event=none")
+    expect receive("watcher") == ""
+
+    press(["ADVANCE 1"])
+    expect_status("element=upper event=preheat event_left_s=7200")
+    expect_notice("time=04:00")
+
+    press(["ADVANCE 120"])
+    expect_status("usable_l=373 event=pause event_left_s=14400")
+    expect_record(1, "state=active paused_s=0")
+    expect_notice("time=06:00")
+
+    press(["TAP 200", "ADVANCE 240"])
+    expect_status("usable_l=131 event=none ended=completed")
+    expect_notice("time=10:00")
+    expect ask("BOOKING 1")
+      == "OK id=1 day=1 time=06:00 minutes=240 state=done paused_s=14400 cuts=0 preheat_wh=3437"
+        + " window_wh=0"
+    expect ask("BOOKINGS") == "OK open=none"
+  })
+}
+
+test "a pause that low water cuts starts again once there's water to spare, even after a crash" {
+  with_empty_house(() => {
+    expect ask("BOOK 1 06:00 240") == "OK id=1"
+    press(["ADVANCE 360", "TAP 260", "ADVANCE 65"])
+    expect_status("element=lower usable_l=99 event=none ended=low_water")
+
+    power_loss()
+    start([])
+    press(["ADVANCE 1"])
+    expect_status("usable_l=163 event=pause event_left_s=10440")
+    press(["ADVANCE 92"])
+    expect_status("time=08:38 event=pause")
+    press(["ADVANCE 2"])
+    expect_status("time=08:40 event=none ended=low_water")
+    press(["ADVANCE 13"])
+    expect_status("time=08:53 event=none")
+    press(["ADVANCE 2"])
+    expect_status("time=08:55 event=pause")
+    press(["ADVANCE 65"])
+    expect_record(1, "state=done paused_s=10740 cuts=2 preheat_wh=3437 window_wh=4575")
+  })
+}
+
+test "a pause that a fault prevented starts at the repair, and one that it cut waits 15 minutes" {
+  with_empty_house(() => {
+    press(["BREAK leak", "ADVANCE 10"])
+    expect ask("BOOK 1 01:00 120") == "OK id=1"
+    press(["ADVANCE 80"])
+    expect_status("event=none")
+    expect_record(1, "state=active paused_s=0 cuts=0")
+    press(["REPAIR"])
+    expect_status("event=pause event_left_s=5400")
+
+    press(["BREAK leak", "ADVANCE 10", "REPAIR", "ADVANCE 13"])
+    expect_status("event=none ended=fault")
+    press(["ADVANCE 1"])
+    expect_status("event=pause event_left_s=3960")
+    press(["ADVANCE 66"])
+    expect_record(1, "state=done paused_s=4500 cuts=1 preheat_wh=0 window_wh=0")
+  })
+}
+
+test "raising the minimum cuts a booked pause at once, and the next needs 50 liters more" {
+  with_empty_house(() => {
+    expect ask("BOOK 1 00:01 600") == "OK id=1"
+    press(["ADVANCE 1", "TAP 100", "ADVANCE 10", "MINIMUM 200"])
+    expect_status("event=none ended=low_water")
+    expect_record(1, "state=active paused_s=600 cuts=1")
+
+    press(["ADVANCE 15"])
+    liters = status("usable_l").to_int() else panic("usable_l isn't a number")
+    expect at_panel("MINIMUM {liters - 49}").contains(" event=none ")
+    expect at_panel("MINIMUM {liters - 50}").contains(" event=pause ")
   })
 }

@@ -88,6 +88,7 @@ pub fn record(entry: Booking) -> Text {
     "minutes={entry.window.minutes}",
     "state={entry.stage.name}",
     "paused_s={entry.paused_steps * step_seconds}",
+    "cuts={entry.cuts}",
     "preheat_wh={entry.preheat_joules / joules_per_watt_hour}",
     "window_wh={entry.window_joules / joules_per_watt_hour}",
   ]

@@ -1,5 +1,6 @@
+import ./report
 import ./sensors
-import ./tank { steps_per_day }
+import ./tank { steps_per_day, steps_per_hour }
 
 test "an ordinary week has no cold shower, and takes about 12 kilowatt-hours a day" {
   var state = State()
@@ -36,5 +37,23 @@ test "a booking is active from its window's first step, and done after its last"
   for (steps, stage) in [(5, "waiting"), (1, "active"), (5, "active"), (1, "done")] {
     state.advance(steps)
     expect state.schedule.find(id)?.stage.name == stage
+  }
+}
+
+test "with the family home, four weeks of morning and evening pauses are all delivered whole" {
+  var state = State()
+  for _ in 0..28 {
+    for hour in [6, 17] {
+      _ = state.book(Window { start: state.steps + hour * steps_per_hour, minutes: 240 })
+    }
+
+    state.advance(steps_per_day)
+  }
+
+  expect state.schedule.closed.size == 56
+  for entry in state.schedule.closed {
+    record = report.record(entry)
+    expect record.contains(" state=done paused_s=14400 cuts=0 ")
+      and record.ends_with(" window_wh=0")
   }
 }
