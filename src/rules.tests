@@ -29,7 +29,7 @@ fn shower_liters(heater: Heater) -> F64 {
   liters
 }
 
-fn check(heater: Heater) {
+pub fn check(heater: Heater) {
   is_short = shower_liters(heater) < F64(heater.controller.minimum)
   is_home = heater.controller.vacation.quiet_steps < tank.steps_per_day
   if is_short { expect not heater.controller.is_paused() }

@@ -57,3 +57,46 @@ test "with the family home, four weeks of morning and evening pauses are all del
       and record.ends_with(" window_wh=0")
   }
 }
+
+test "after 260 liters, a booked pause is cut again at 08:39, and starts again at 08:54" {
+  var state = State(), changes = List<Text>()
+  state.household.is_away = true
+  _ = state.book(Window { start: 6 * steps_per_hour, minutes: 240 })
+  state.advance(6 * steps_per_hour)
+  state.household.open_tap(260)
+  for _ in 0..4 * steps_per_hour {
+    was_paused = state.heater.controller.is_paused()
+    state.advance(1)
+    if state.heater.controller.is_paused() != was_paused {
+      changes.push(report.status(state).words().list()[1])
+    }
+  }
+
+  expect changes[1..] == ["time=07:05", "time=08:39", "time=08:54", "time=10:00"]
+}
+
+test "an obstacle in a window's last step is no cut, but one in the step before is" {
+  (steps_of_leak, cuts) = each((50, 0), (51, 1))  // A leak takes 50 steps to find.
+  var state = State()
+  id = state.book(Window { start: 60, minutes: 10 })
+  state.advance(120 - steps_of_leak)
+  state.heater.damage(:leak)
+  state.advance(steps_of_leak)
+  expect state.schedule.find(id) is some(entry)
+    and (entry.stage, entry.cuts, entry.paused_steps) == (:done, cuts, 60 - cuts)
+}
+
+test "only the try at a window's start needs no spare water" {
+  (minimum, is_paused) = each((150, true), (200, false))
+  var state = State()
+  _ = state.request(:start(:pause, 90))
+  _ = state.book(Window { start: 90, minutes: 10 })
+  state.household.open_tap(90)
+  state.advance(89)
+  state.heater.set_minimum(minimum)
+  state.advance(1)
+
+  state.heater.set_minimum(150)
+  state.follow_bookings()
+  expect state.heater.controller.is_paused() == is_paused
+}
