@@ -830,3 +830,60 @@ test "raising the minimum cuts a booked pause at once, and the next needs 50 lit
     expect at_panel("MINIMUM {liters - 50}").contains(" event=pause ")
   })
 }
+
+// The first booking, and the heater that it's driving.
+fn look_at_booking() -> List<Text> { [ask("BOOKINGS"), ask("BOOKING 1"), ask("STATUS")] }
+
+test "whatever fails, a booking and its event change together, and what was accepted is kept" {
+  set_time_limit(120s)
+  (line, ids, stage, event) = each(
+    ("BOOK 1 02:00 5", "1,2", "active", "pause"),
+    ("CANCEL 1", "none", "cancelled", "none"),
+    ("PREHEAT 5", "none", "overridden", "preheat"),
+  )
+  with_server(() => {
+    expect ask("BOOK 1 00:01 60") == "OK id=1"
+    press(["ADVANCE 2"])
+    before = look_at_booking()
+    sign_in("utility")
+    reply = simulate(() => send("utility", line))
+    power_loss()
+    start([])
+    if look_at_booking() == before {
+      expect not reply.starts_with("OK")
+    } else {
+      expect reply != "ERR try_later"
+      expect ask("BOOKINGS") == "OK open={ids}" and status("event") == event
+      expect_record(1, "state={stage} paused_s=60 cuts=0")
+    }
+  })
+}
+
+test "a power cut forgets no id, no preheat that has run and no cut" {
+  with_empty_house(() => {
+    expect ask("BOOK 1 01:00 60") == "OK id=1" and ask("RESUME") == "OK"
+    expect ask("BOOK 2 01:00 60") == "OK id=2" and ask("CANCEL 2") == "OK"
+    power_loss()
+    start([])
+    expect ask("BOOK 2 01:00 60") == "OK id=3"
+    expect at_panel("ADVANCE 59").contains(" event=none ")
+
+    press(["BREAK leak", "ADVANCE 10"])
+    power_loss()
+    start([])
+    press(["REPAIR", "ADVANCE 13"])
+    expect_status("event=none")
+    expect at_panel("ADVANCE 1").contains(" event=pause ")
+    expect_record(1, "cuts=1")
+  })
+}
+
+test "a booking runs by the heater's own clock, and its record can be read while saves fail" {
+  with_server_at(3_600, () => {
+    expect ask("BOOK 1 06:00 240") == "OK id=1"
+    wait(12s)
+    set_disk_fault(:full)
+    expect ask("BOOK 2 06:00 240") == "ERR try_later" and ask("BOOKINGS") == "OK open=none"
+    expect_record(1, "state=done paused_s=14400 cuts=0 window_wh=0")
+  })
+}

@@ -77,6 +77,33 @@ def the_longest_vacation_ends_with_hot_water_and_the_energy_adds_up():
     assert came_in == joules["stored_j"] + joules["used_j"] + joules["lost_j"], joules
 
 
+def the_fullest_schedule_is_carried_out():
+    """Returns the records that are kept, by their ids."""
+    caller = Caller()
+    panel("BACK")
+    for _ in range(6):
+        today = int(panel("STATUS")["day"])
+        windows = [f"{today + 1} {hour:02}:00 60" for hour in range(15)]
+        windows += [f"{today + days} 00:00 1440" for days in range(2, 7)]
+        ids = [fields(caller.ask(f"BOOK {window}"))["id"] for window in windows]
+        assert caller.ask("BOOKINGS") == "OK open=" + ",".join(ids)
+        assert panel("ADVANCE 10080")["alarms"] == "none"
+    panel("AWAY")
+
+    assert caller.ask("BOOKING 20") == "ERR arguments"
+    records = {id: fields(caller.ask(f"BOOKING {id}")) for id in range(21, 121)}
+    for record in records.values():
+        # An element gives 1.25 watt-hours a second, and only while there's no pause.
+        unpaused_s = int(record["minutes"]) * 60 - int(record["paused_s"])
+        assert record["state"] == "done" and int(record["window_wh"]) <= unpaused_s * 1.25, record
+    return records
+
+
+def the_records_are_still_there(records):
+    caller = Caller()
+    assert records == {id: fields(caller.ask(f"BOOKING {id}")) for id in records}
+
+
 def trip():
     panel("BREAK stuck_relay")
     assert panel("ADVANCE 1440")["tripped"] == "yes"
@@ -101,11 +128,13 @@ server = start(speed=0)
 try:
     many_callers_are_answered_and_told()
     the_longest_vacation_ends_with_hot_water_and_the_energy_adds_up()
+    records = the_fullest_schedule_is_carried_out()
     trip()
     server.kill()
     server.wait()
 
     server = start(speed=3600)
+    the_records_are_still_there(records)
     the_trip_is_still_there_until_the_button_is_pressed()
     server.terminate()
     assert server.wait(timeout=10) == 0
