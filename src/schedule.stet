@@ -23,8 +23,32 @@ pub type Schedule {
   pub readonly closed: List<Booking> = [],  // in the order that they closed
   pub readonly last_id: BookingId = 0,
 }
+  claim @open.size <= 20 and @closed.size <= 100
+  claim every entry in @open { entry.stage is :waiting | :active and entry.id <= @last_id }
+  claim every entry in @closed {
+    entry.stage is not :waiting | :active and entry.id <= @last_id
+  }
+
+  // Open windows are in order, and share no time.
+  // allow(slow-guard): the first claim keeps the lists short
+  claim every j in 0..@open.size {
+    every i in 0..j { @open[i].window.end() <= @open[j].window.start }
+  }
+
+  // No two bookings have the same id, and none is given twice.
+  claim has_distinct_ids(@open) and has_distinct_ids(@closed)
+  // allow(slow-guard): the first claim keeps the lists short
+  claim every entry in @open { @closed.all(other => other.id != entry.id) }
+  claim every method { @last_id >= old @last_id }
 
 pub Schedule is Bytes
+
+// This is for the claims.
+fn has_distinct_ids(entries: [Booking]) -> Bool {
+  every j in 0..entries.size {
+    every i in 0..j { entries[i].id != entries[j].id }
+  }
+}
 
 pub fn Schedule.new() -> Schedule { Schedule {} }
 
@@ -33,6 +57,19 @@ pub fn Schedule.find(self, id: BookingId) -> Booking? {
 }
 
 pub fn Schedule.book(edit self, window: Window, now: Size) -> BookingId {
+  spec end = window.start + window.minutes * 6
+  spec is_free = every entry in old @open {
+    end <= entry.window.start or entry.window.start + entry.window.minutes * 6 <= window.start
+  }
+
+  claim succeeds
+    == (0 < (window.start - now) * 10 <= 7 * 86_400 and is_free and old @open.size < 20)
+  claim if succeeds {
+    result == old @last_id + 1 and @open.has(Booking { id: result, window })
+  }
+
+  claim if fails { identical(self, old self) }
+
   if not (now < window.start <= now + max_steps_ahead) { fail Refusal.out_of_range }
   if @open.any(entry => entry.window.overlaps(window)) { fail Refusal.overlap }
   if @open.size >= max_open { fail Refusal.too_many }
@@ -67,7 +104,7 @@ pub fn Schedule.follow(edit self, edit heater: Heater, now: Size) {
 }
 
 fn Schedule.close(edit self, at: Size, stage: Stage) {
-  require at < @open.size
+  require at < @open.size, stage is :done | :cancelled | :overridden
 
   @closed.push(Booking { ..@open.remove(at), stage })
   if @closed.size > max_closed { _ = @closed.remove(0) }
