@@ -1,8 +1,9 @@
 // The bookings that are open, and those that closed last.
 import bytes { Bytes }
 import ./booking { Booking, Stage, Window }
-import ./controller { Event }
+import ./controller { Event, is_obstructed }
 import ./heater { Heater }
+import ./promises
 import ./requests { BookingId }
 import ./tank { steps_per_day }
 
@@ -94,11 +95,29 @@ pub fn Schedule.override(edit self) {
 }
 
 pub fn Schedule.record_step(edit self, event: Event?, joules: Int) {
+  claim @open.size == old @open.size
+  claim every at in 0..@open.size {
+    promises.counts_a_step((old @open)[at], @open[at], event, joules)
+  }
+
   for edit entry in @open { entry.record_step(event, joules) }
 }
 
 // Does what the bookings call for at this time. Only the earliest one can call for anything.
 pub fn Schedule.follow(edit self, edit heater: Heater, now: Size) {
+  spec is_ready = promises.stages_are_nearly_true(old self, now)
+    and promises.is_called_for(old heater.controller.event, old self, now)
+  claim if is_ready { promises.stages_are_true(self, now) }
+  claim if is_ready { promises.is_called_for(heater.controller.event, self, now) }
+  claim if is_ready { promises.nothing_is_owed(self, heater.controller, now) }
+  claim if is_ready and not is_obstructed(heater.controller, :pause) {
+    every entry in old @open {
+      if entry.stage is :waiting and entry.window.start == now {
+        promises.is_own(heater.controller.event, :pause, entry)
+      }
+    }
+  }
+
   if @open.first() is some(first) and first.window.end() <= now { @close(0, :done) }
   if edit @open.first() is some(first) { first.follow(edit heater, now) }
 }

@@ -3,8 +3,10 @@
 import server/saved_state
 import server/store
 import ./booking { Window }
+import ./controller { is_obstructed }
 import ./heater { Heater }
 import ./household { Household }
+import ./promises
 import ./requests { Answer, BookingId, Request }
 import ./schedule { Schedule }
 
@@ -25,7 +27,24 @@ pub State is saved_state.Stored {
     was_pressed = after.heater.resets > before.heater.resets
     kept = tx.keeps_rule("only the reset button clears a trip", not is_cleared or was_pressed)
     proved require kept
+
+    if not tx.skips_proof {
+      proved require if before.is_on_schedule() { after.is_on_schedule() }
+    }
   }
+}
+
+// Bookings run no event outside their times, and leave none unstarted that's due.
+pub spec fn State.is_on_schedule(self) -> Bool {
+  promises.stages_are_true(@schedule, @steps)
+    and promises.is_called_for(@heater.controller.event, @schedule, @steps)
+    and promises.nothing_is_owed(@schedule, @heater.controller, @steps)
+}
+
+// That covers a new heater, and one that was saved before there were bookings.
+pub proof fn a_heater_starts_on_schedule(state: State) {
+  require state.schedule.open.is_empty(), state.heater.controller.event?.booking is none
+  claim state.is_on_schedule()
 }
 
 pub const database = saved_state.Database<State>.new()
@@ -34,11 +53,21 @@ pub fn State.new() -> State { State {} }
 
 pub fn State.advance(edit self, steps: Size) {
   claim if old @heater.is_tripped { @heater.is_tripped }
+  claim if old @is_on_schedule() { @is_on_schedule() }
 
   for _ in 0..steps { @step() }
 }
 
 fn State.step(edit self) {
+  claim if old @is_on_schedule() { @is_on_schedule() }
+
+  // A pause starts with its window, unless an obstacle stands.
+  claim if old @is_on_schedule() and not is_obstructed(@heater.controller, :pause) {
+    every entry in old @schedule.open {
+      if entry.window.start == @steps { promises.is_own(@heater.controller.event, :pause, entry) }
+    }
+  }
+
   (event, heated) = (@heater.controller.event, @heater.tank.heated)
   @heater.step(@household.draw(@steps))
   @steps += 1
@@ -47,6 +76,9 @@ fn State.step(edit self) {
 }
 
 pub fn State.request(edit self, request: Request) -> Answer {
+  claim if old @is_on_schedule() { @is_on_schedule() }
+  claim if result is :declined(_) { identical(self, old self) }
+
   answer = @heater.request(request)
   if answer is :accepted {
     if request is :start(_, _) | :resume { @schedule.override() }
@@ -57,12 +89,18 @@ pub fn State.request(edit self, request: Request) -> Answer {
 }
 
 pub fn State.book(edit self, window: Window) -> BookingId {
+  claim if old @is_on_schedule() { @is_on_schedule() }
+  claim if fails { identical(self, old self) }
+
   id = @schedule.book(window, @steps)
   @follow_bookings()
   id
 }
 
 pub fn State.cancel(edit self, id: BookingId) {
+  claim if old @is_on_schedule() { @is_on_schedule() }
+  claim if fails { identical(self, old self) }
+
   @schedule.cancel(id)
   if @heater.controller.event?.booking == id { _ = @heater.request(:resume) }
   @follow_bookings()
