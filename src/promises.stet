@@ -70,9 +70,16 @@ pub spec fn nothing_is_owed(bookings: Schedule, device: Controller, now: Int) ->
 pub spec fn counts_a_step(was: Booking, now: Booking, event: Event?, joules: Int) -> Bool {
   now.id == was.id
     and now.window == was.window
-    and now.stage == was.stage
     and now.paused_steps - was.paused_steps == (if is_own(event, :pause, was) { 1 } else { 0 })
     and now.preheat_joules - was.preheat_joules
       == (if is_own(event, :preheat, was) { joules } else { 0 })
     and now.window_joules - was.window_joules == (if was.stage is :active { joules } else { 0 })
+}
+
+// Whether each booking that was open has counted that step, even if it has closed since.
+pub spec fn all_count_a_step(was: Schedule, now: Schedule, event: Event?, joules: Int) -> Bool {
+  every entry in was.open {
+    now.open.any(later => counts_a_step(entry, later, event, joules))
+      or now.closed.any(later => counts_a_step(entry, later, event, joules))
+  }
 }

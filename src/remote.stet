@@ -8,6 +8,7 @@ import server/saved_state
 import ./heater { Heater }
 import ./protocol { Change, max_line_size }
 import ./report
+import ./schedule { Schedule }
 import ./state { State, database }
 
 pub const options: listener.Options = listener.Options {
@@ -29,6 +30,9 @@ pub fn handle_connection(edit connection: listener.Connection, tokens: config.To
   claim never uses Heater.set_minimum
   claim never uses Heater.repair
   claim never uses Heater.damage
+
+  // No command adds to what a booking has delivered.
+  claim never uses Schedule.record_step
 
   if not sign_in(edit connection, tokens) { return }
 

@@ -42,6 +42,16 @@ pub type Schedule {
   claim every entry in @open { @closed.all(other => other.id != entry.id) }
   claim every method { @last_id >= old @last_id }
 
+  // **Records.** A closed one never changes, and only the oldest of 100 is dropped.
+  claim every method {
+    every at, entry in old @closed {
+      @closed.has(entry) or (at == 0 and old @closed.size == 100 and @find(entry.id) is none)
+    }
+  }
+
+  // No open booking is lost, and only a step adds to its seconds or its heat.
+  claim every method except [record_step] { promises.all_count_a_step(old self, self, none, 0) }
+
 pub Schedule is Bytes
 
 // This is for the claims.
@@ -54,6 +64,10 @@ fn has_distinct_ids(entries: [Booking]) -> Bool {
 pub fn Schedule.new() -> Schedule { Schedule {} }
 
 pub fn Schedule.find(self, id: BookingId) -> Booking? {
+  claim every entry in @open + @closed {
+    if entry.id == id { result == entry }
+  }
+
   @open.first_where(entry => entry.id == id) else @closed.first_where(entry => entry.id == id)
 }
 
@@ -98,6 +112,7 @@ pub fn Schedule.record_step(edit self, event: Event?, joules: Int) {
   claim @open.size == old @open.size
   claim every at in 0..@open.size {
     promises.counts_a_step((old @open)[at], @open[at], event, joules)
+      and @open[at].stage == (old @open)[at].stage
   }
 
   for edit entry in @open { entry.record_step(event, joules) }
@@ -105,6 +120,10 @@ pub fn Schedule.record_step(edit self, event: Event?, joules: Int) {
 
 // Does what the bookings call for at this time. Only the earliest one can call for anything.
 pub fn Schedule.follow(edit self, edit heater: Heater, now: Size) {
+  // It never ends an event but by starting a booking's, and can't pass one off as a caller's.
+  claim heater.controller.event == old heater.controller.event
+    or heater.controller.event?.booking is not none
+
   spec is_ready = promises.stages_are_nearly_true(old self, now)
     and promises.is_called_for(old heater.controller.event, old self, now)
   claim if is_ready { promises.stages_are_true(self, now) }

@@ -2,7 +2,7 @@
 // and their time.
 import server/saved_state
 import server/store
-import ./booking { Window }
+import ./booking { Booking, Window }
 import ./controller { is_obstructed }
 import ./heater { Heater }
 import ./household { Household }
@@ -61,6 +61,14 @@ pub fn State.advance(edit self, steps: Size) {
 fn State.step(edit self) {
   claim if old @is_on_schedule() { @is_on_schedule() }
 
+  // A record counts this step's seconds exactly if its own pause ran, and likewise the heat.
+  claim promises.all_count_a_step(
+    old @schedule,
+    @schedule,
+    old @heater.controller.event,
+    @heater.tank.heated - old @heater.tank.heated,
+  )
+
   // A pause starts with its window, unless an obstacle stands.
   claim if old @is_on_schedule() and not is_obstructed(@heater.controller, :pause) {
     every entry in old @schedule.open {
@@ -78,6 +86,18 @@ fn State.step(edit self) {
 pub fn State.request(edit self, request: Request) -> Answer {
   claim if old @is_on_schedule() { @is_on_schedule() }
   claim if result is :declined(_) { identical(self, old self) }
+
+  // It overrides a booking exactly if it's an accepted event or RESUME in that booking's window.
+  spec is_override = result is :accepted and request is not :vacation(_) | :home
+  claim if old @is_on_schedule() {
+    every entry in old @schedule.open {
+      if is_override and entry.window.start <= @steps {
+        @schedule.closed.last() == Booking { ..entry, stage: :overridden }
+      } else {
+        @schedule.open.any(later => later.id == entry.id)
+      }
+    }
+  }
 
   answer = @heater.request(request)
   if answer is :accepted {
@@ -100,6 +120,8 @@ pub fn State.book(edit self, window: Window) -> BookingId {
 pub fn State.cancel(edit self, id: BookingId) {
   claim if old @is_on_schedule() { @is_on_schedule() }
   claim if fails { identical(self, old self) }
+  claim succeeds == (old @schedule.open).any(entry => entry.id == id)
+  claim @schedule.open.all(entry => entry.id != id)
 
   @schedule.cancel(id)
   if @heater.controller.event?.booking == id { _ = @heater.request(:resume) }
