@@ -1,6 +1,7 @@
 // A pause that's booked ahead, and the record of what it delivered.
 import ./controller { Controller, Event }
 import ./heater { Heater }
+import ./promises
 import ./requests { BookingId, EventKind, Minutes, steps_in }
 
 const preheat_lead_steps = steps_in(120)
@@ -51,6 +52,19 @@ pub fn Booking.record_step(edit self, event: Event?, joules: Int) {
 // Starts any event that's due, and notices a cut. This is for the earliest open booking.
 pub fn Booking.follow(edit self, edit heater: Heater, now: Size) {
   require now < @window.end()
+
+  // Unless it's pausing already, it starts nothing but its first pause and what's owed.
+  spec was = old self
+  spec device = old heater.controller
+  spec is_preheat_owed = promises.is_owed_a_preheat(was, device, now)
+  claim identical(heater, old heater)
+    or promises.is_own(device.event, :pause, was)
+    or is_preheat_owed
+    or (was.stage is :waiting and now >= @window.start)
+    or promises.is_owed_a_retry(was, device, now)
+
+  // So it preheats once at most.
+  claim @has_preheated == (was.has_preheated or is_preheat_owed)
 
   if now < @window.start {
     if @is_preheat_due(heater.controller, now) {

@@ -195,21 +195,22 @@ fn live(happenings: [Happening]) {
 }
 
 // Generated lives seldom get far into a booking, so most of these begin partway through one.
-type Opening = empty | preheating | paused | cut | tripped
+type Opening = empty | preheating | preheat_ended | paused | drained | repaired | tripped
 
 fn lead_up_to(opening: Opening) -> List<Happening> {
   match opening {
     :empty => []
     :preheating => [:book(6, 2)]
+    :preheat_ended => [:book(6, 2), :remote(:resume)]
     :paused => [:book(1, 3), :book(5, 3), :run_slots(1)]
-    :cut => [:book(1, 8), :run_slots(1), :open_tap(3), :run_slots(1)]
+    :drained => [:book(1, 8), :run_slots(1), :open_tap(3), :run_slots(1)]
+    :repaired => [:book(1, 8), :run_slots(1), :damage(:leak), :run_slots(1), :repair]
     :tripped => [:damage(:stuck_relay), :run_slots(8), :book(1, 8), :repair, :open_tap(2)]
   }
 }
 
-test "bookings agree with a plain model, whatever happens" (
-  opening: Opening,
-  happenings: List<Happening>,
-) {
-  live(lead_up_to(opening) + happenings + [Happening.run_slots(8)])
+test "bookings agree with a plain model, whatever happens" (happenings: List<Happening>) {
+  for opening in Opening.all {
+    live(lead_up_to(opening) + happenings + [Happening.run_slots(8)])
+  }
 }
