@@ -123,6 +123,13 @@ pub fn State.cancel(edit self, id: BookingId) {
   claim succeeds == (old @schedule.open).any(entry => entry.id == id)
   claim @schedule.open.all(entry => entry.id != id)
 
+  // It leaves any event but that booking's own.
+  claim if old @is_on_schedule()
+      and old @heater.controller.event is some(event)
+      and event.booking != id {
+    @heater.controller.event == event
+  }
+
   @schedule.cancel(id)
   if @heater.controller.event?.booking == id { _ = @heater.request(:resume) }
   @follow_bookings()
