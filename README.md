@@ -1,8 +1,9 @@
 # Grid responsive water heater
 A TCP server that plays one water heater, which a power utility can use as a flexible load. The tank
 is 192 liters in twelve layers, with two elements of 4,500 watts, and a made-up family draws it
-down. Callers ask it to pause, heat early or go on vacation. It decides whether it can, reports its
-stored energy and hot water, and works out from its sensors when something is broken.
+down. Callers ask it to pause, heat early or go on vacation, or book a pause ahead. It decides whether
+it can, reports its stored energy and hot water, and works out from its sensors when something is
+broken.
 
 ## Running it
 Build it with `stet build`. Then, in bash:
@@ -36,6 +37,10 @@ time is in the heater's own, simulated time.
 | `RESUME` | Ends the event |
 | `VACATION days` | Lets the tank cool, for 1 to 365 days, once nobody has drawn water for a day |
 | `HOME` | Ends the vacation |
+| `BOOK day HH:MM minutes` | Books a pause, and replies `OK id=N` (see Bookings) |
+| `CANCEL id` | Closes an open booking, and ends its own event. For a closed one it's `DECLINED closed` |
+| `BOOKINGS` | Lists the open ids, earliest window first, as `open=2,3,1` or `open=none` |
+| `BOOKING id` | Reports a booking's record |
 | `STATUS` | Reports the fields below, as `name=value` |
 | `WATCH` | The same, and from then on sends `NOTICE` and the status, between replies, when `event`, `vacation`, `tripped` or `alarms` changes |
 | `LAYERS` | Reports each layer's temperature, from the top down |
@@ -57,14 +62,41 @@ time is in the heater's own, simulated time.
 A reply is `OK`, `DECLINED obstacle` or `ERR word`. An obstacle declines an event, and ends one
 that's under way. It's `tripped`, `fault` (any alarm), `low_water` (for a pause) or `vacation` (for a
 preheat). After `ERR arguments` or `ERR try_later` nothing has changed. After `ERR uncertain` or no
-reply, a request may have been saved, so ask for the status. A failed sign-in, `ERR unknown`,
-`ERR too_long` and `ERR full` close the connection.
+reply, a request may have been saved, so ask for the status or the bookings. A failed sign-in,
+`ERR unknown`, `ERR too_long` and `ERR full` close the connection.
 
 While there's a `lower_element` alarm, the upper element heats to 70 °C in place of 55 °C, to keep
 the showers warm until the repair.
 
 The heater can't tell whether the household wanted a vacation. A household that comes home during
 one may find no usable water, and its first draw starts the heating.
+
+## Bookings
+BOOK takes a *window* of 1 to 1440 minutes, which starts later than now and at most seven days ahead.
+Anything else is `ERR arguments`. It's `DECLINED overlap` if the window shares time with an open
+booking's, and otherwise `DECLINED too_many` if 20 are open. No obstacle declines it.
+
+After every step and command, the heater starts whichever of these ordinary events is due, unless an
+obstacle stands.
+- In the 120 minutes before the earliest open window, once no event is under way, it preheats until
+  the window. It does that once per booking at most.
+- At the window's start, it pauses until the window's end, replacing any event.
+- If an obstacle prevented or ended that pause, it pauses for the rest of the window, replacing any
+  event. That waits for 50 liters above the minimum, and for 15 minutes since the booking's latest
+  *cut*, which is an obstacle ending its pause.
+
+A booking is *open* until its window ends, or it's cancelled, or it's overridden by a PAUSE, PREHEAT or
+RESUME that's accepted during its window. The heater keeps the open bookings and the 100 that closed
+last, and any other id is `ERR arguments`. A record looks like this:
+
+    OK id=1 day=1 time=06:00 minutes=240 state=done paused_s=14400 cuts=0 preheat_wh=3437 window_wh=0
+
+| Field | What it is |
+|-|-|
+| `state` | `waiting` before the window, `active` in it and `done` after it, or else `cancelled` or `overridden` |
+| `paused_s`, `cuts` | How long its own pauses have run, and how many were cut |
+| `preheat_wh` | The rise in `heated_j` during its own preheat, rounded down to watt-hours |
+| `window_wh` | The same while it was `active`, paused or not |
 
 ## The front panel
 `tmp/main panel COMMAND` stands for someone at the heater. It goes through a Unix socket (`--socket`,
@@ -83,14 +115,15 @@ nothing, prints `ERR auth` and exits with 1.
 | `ADVANCE minutes` | Skips ahead, by up to a week |
 
 ## What's proved
-These hold after every command and every ten-second step, whatever is broken.
+These hold after every command and every ten-second step, whatever is broken, and whether a caller or a
+booking started the event.
 - There's never a pause while usable water is below the minimum, by the sensors or by the layers' true
   heat. How much of that water a shower then gets is only tested. A pause is accepted exactly when the
   sensors show enough water and there's no trip or alarm. During one, the elements take no power unless
   the relay is stuck.
-- An accepted event goes on until its time is up, an obstacle arises, or a caller ends or replaces
-  it. An obstacle that declines or ends one is really there, though `low_water` may come up to a
-  liter early.
+- An accepted event goes on until its time is up, an obstacle arises, a caller ends or replaces it,
+  or a booking's pause replaces it. An obstacle that declines or ends one is really there, though
+  `low_water` may come up to a liter early.
 - A preheat has an element switched on from its start until every layer but the bottom one is at
   70 °C, and again whenever one of those is below 65 °C.
 - A vacation lasts as long as was asked, unless a caller ends or replaces it.
@@ -114,6 +147,19 @@ These hold after every command and every ten-second step, whatever is broken.
   or clears an alarm. The compiler keeps those two, RESET and BREAK to the panel's code.
 - The tank's heat is exactly what it began with and was given, less what was used and lost.
 
+These are about bookings.
+- A booking pauses the heater only inside its window, and preheats it only in the 120 minutes before.
+  Once closed, it does neither. That holds in every change that's saved.
+- Each of its events starts exactly when it's due, and it preheats once at most. Noticing and counting
+  a cut, which starts the 15 minutes, is only tested.
+- A step adds ten seconds to a record exactly if its own pause ran, and adds the step's heat exactly if
+  its own preheat ran or it was `active`. No remote command adds to those. A closed record never
+  changes, and is only dropped as the oldest of 100.
+- A window is booked exactly when it's in range and free, and fewer than 20 are open. Open windows
+  never overlap, and no id is given twice. Which refusal a caller gets is only tested.
+- An accepted PAUSE, PREHEAT or RESUME overrides the booking whose window it's in, and closes no
+  other. CANCEL closes an open booking, and leaves any event but that booking's own.
+
 These are about connections. They trust the library's token check and store, and the user id that the
 system gives.
 - No remote command runs until the caller's token has passed, and a request gets `OK` only once the
@@ -125,13 +171,15 @@ system gives.
 
 The rest is only tested. That includes finding a fault from spells of under a minute, how much of
 the family's water comes out cold, how true the physics is to a real tank, when a vacation cools and
-rewarms it, the pace of the clock, parsing, the wording and figures of replies, and that trips and
-accepted requests survive a crash. The proofs don't rule out a panic: overflow of the counters and
-balances is checked at run time.
+rewarms it, the pace of the clock, parsing, the wording and figures of replies, and that trips,
+bookings and accepted requests survive a crash. The proofs don't rule out a panic: overflow of the
+counters and balances is checked at run time.
 
 ## How it's built
 In src/, **tank** is the water, and **household** draws it. **controller** decides, from the
 **sensors** alone, with **thermostat**, **vacation** and **diagnosis**. **heater** wires them
 together, and has most of the claims. Its parts are **detection**, which proves how soon faults are
-found, and **heater_lemmas**. **state** is what's saved, and **pace** moves its time. **remote** and
-**panel** handle connections, with **protocol** and **report**.
+found, and **heater_lemmas**. **schedule** keeps each **booking**, which asks the heater for events as
+a caller would, and **promises** has the words for their claims. **state** is what's saved, and
+**pace** moves its time. **remote** and **panel** handle connections, with **protocol** and
+**report**.
