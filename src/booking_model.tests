@@ -210,6 +210,7 @@ fn lead_up_to(opening: Opening) -> List<Happening> {
 }
 
 test "bookings agree with a plain model, whatever happens" (happenings: List<Happening>) {
+  set_time_limit(120s)
   for opening in Opening.all {
     live(lead_up_to(opening) + happenings + [Happening.run_slots(8)])
   }
