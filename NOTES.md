@@ -1,7 +1,12 @@
 # Notes
 
 ## Open questions about the spec
-None.
+- **Should a wait end for good once the household needs heat?** The ticket for STAGGER has the heater
+  wait after every pause, even one that low water ended. That would break rules 2 and 8, so those win:
+  a waiting heater heats while we're home and either short of hot water or left with the upper element.
+  In all else the ticket stands. The wait goes on counting down, and holds the heating back again once
+  the minimum is met or the element is repaired. So the tank may stay near the minimum, with short
+  spells of heat, and a booking that was cut may not get its 50 spare liters until the wait is over.
 
 ## Rules that must always hold
 1. A pause never goes on while we have less hot water than our minimum. It's declined, or it ends.
@@ -22,6 +27,9 @@ None.
 12. A booking's record counts exactly the seconds that its own pauses ran, and never changes once the
     booking is closed.
 13. Every rule above about hot water, trips and crashes holds for bookings too.
+14. A wait only ever follows a pause, and never outlasts the delay that was set when that pause ended.
+15. A heater whose delay has always been 0 behaves as if there were no STAGGER.
+16. A crash loses neither the delay nor a wait that's under way.
 
 ## Other rules
 - Only the panel clears a trip or sets the minimum.
@@ -50,6 +58,11 @@ None.
 - An obstacle that arises in a window's last step is no cut, since the pause has completed.
 - A booking gets no preheat in a vacation, and no pause once the tank has cooled below the minimum.
   Its record then has `paused_s=0`, though the heater may have taken no power.
+- A pause that an obstacle ends starts a wait too. No trip, alarm, RESET or REPAIR ends a wait by
+  itself, and nor does a request that's declined.
+- For a wait, we count as home unless there's a vacation and nobody has drawn water for a day. So a wait
+  can put off the rewarming of an empty house.
+- With a `lower_element` alarm, an upper element that starts in a wait goes on to 70 °C as usual.
 - A leak is reported once a liter is missing. A burned-out element is found within a minute of
   being switched on, so one that isn't needed goes unnoticed until it is. Shorter spells add up,
   though heat from the other element, or hours of rest, can cancel them.
@@ -65,8 +78,8 @@ None.
 - The panel command also prints `ERR auth` if it can't get through to see who's listening, as when
   the socket is closed to its user or takes no caller for ten seconds. If nobody is listening, it only
   logs that and exits with 1.
-- While saves fail, callers and the panel still get the status, and callers the bookings, as they were
-  last saved.
+- While saves fail, callers and the panel still get the status, and callers the bookings, the delay and
+  the wait, as they were last saved.
 - A new heater starts at midnight, full of water at 55 °C, and every heater's family has the same
   run of days.
 - A watcher that falls behind gets the latest status, and not each one in between.
