@@ -53,7 +53,8 @@ fn Model.cancel(edit self, id: Int) {
 }
 
 fn Model.request(edit self, request: Request) {
-  if @heater.request(request) is :declined(_) or request is :vacation(_) | :home { return }
+  if @heater.request(request) is :declined(_) { return }
+  if request is :vacation(_) | :home | :stagger(_) { return }
   @running = none
   for entry in @open() {
     if entry.start <= @now { @entries[entry.id - 1].closed_as = "overridden" }

@@ -1,9 +1,9 @@
 // The heater's decisions. It knows the tank only through the sensors.
 import bytes { Bytes }
 import ./diagnosis { Diagnosis }
-import ./requests { Answer, BookingId, Ending, EventKind, Obstacle, Request }
+import ./requests { Answer, BookingId, DelayMinutes, Ending, EventKind, Obstacle, Request }
 import ./sensors { Readings }
-import ./tank { Element, Temperature }
+import ./tank { Element, Temperature, steps_per_minute }
 import ./thermostat
 import ./vacation { Vacation }
 
@@ -26,6 +26,10 @@ pub type Controller {
   pub readonly vacation: Vacation = Vacation(),
   pub readonly diagnosis: Diagnosis = Diagnosis(),
   pub readonly element: Element? = none,  // the one that it has switched on
+
+  // After a pause it waits before it heats, so that a fleet's heaters don't all start together.
+  pub readonly delay_minutes: DelayMinutes = 0,
+  pub readonly wait_steps_left: Size = 0,
 }
 
 pub Controller is Bytes {
@@ -87,6 +91,7 @@ pub fn Controller.step(edit self, readings: Readings) {
   @diagnosis.step(@readings, readings, @element)
   @readings = readings
   @vacation.step(is_drawing: readings.outflow > 0)
+  if @wait_steps_left > 0 { @wait_steps_left -= 1 }
   if @event is some(event) {
     if event.steps_left > 1 {
       @event = Event { ..event, steps_left: event.steps_left - 1 }
@@ -105,6 +110,7 @@ pub fn Controller.request(edit self, request: Request, booking: BookingId?) -> A
       @event = Event { kind, steps_left: steps, booking }
       @events_started += 1
       @last_ending = none
+      @wait_steps_left = 0
 
       // The caller counts on all the room that there is, so a preheat doesn't wait for the tank to
       // cool. If it's full already, `decide` switches this off again.
@@ -113,6 +119,7 @@ pub fn Controller.request(edit self, request: Request, booking: BookingId?) -> A
     :resume => @end_event(:resumed)
     :vacation(days) => @vacation.start(days)
     :home => @vacation.end()
+    :stagger(minutes) => @delay_minutes = minutes
   }
 
   @decide()
@@ -160,6 +167,7 @@ fn Controller.obstacle_to(self, kind: EventKind) -> Obstacle? {
 // The temperature to heat to, or none to let the tank cool.
 fn Controller.target(self) -> Temperature? {
   if @readings.is_tripped or @vacation.phase() is :cooling { return none }
+  if @wait_steps_left > 0 and not @household_needs_heat() { return none }
   if @diagnosis.alarms.has(:lower_element) { return thermostat.upper_alone_target }
   event = @event else return thermostat.normal_target
   match event.kind {
@@ -170,8 +178,15 @@ fn Controller.target(self) -> Temperature? {
 
 fn Controller.is_short_of_water(self) -> Bool { @readings.usable_ml() < @minimum * 1_000 }
 
+// The showers come before a wait (rules 2 and 8 in NOTES.md).
+fn Controller.household_needs_heat(self) -> Bool {
+  not @vacation.is_house_empty() and (@is_short_of_water() or @diagnosis.alarms.has(:lower_element))
+}
+
 fn Controller.end_event(edit self, ending: Ending) {
-  if @event.take() is not none { @last_ending = ending }
+  event = @event.take() else return
+  @last_ending = ending
+  if event.kind is :pause { @wait_steps_left = @delay_minutes * steps_per_minute }
 }
 
 // ## Words for the claims

@@ -296,14 +296,16 @@ pub fn Heater.request(edit self, request: Request, booking: BookingId? = none) -
     stands_in_the_way(@controller, obstacle, kind)
   }
 
-  // RESUME ends an event. VACATION and HOME leave it to go on, unless they're an obstacle to it.
+  // RESUME ends an event. The rest leave it to go on, unless they're an obstacle to it.
   claim if request is :resume { @controller.event is none }
-  claim if request is :vacation(_) | :home { carries_on(old @controller, @controller, 0) }
+  claim if request is :vacation(_) | :home | :stagger(_) {
+    carries_on(old @controller, @controller, 0)
+  }
 
   claim @controller.vacation.steps_left * tank.step_seconds == match request {
     :vacation(days) => days * 86_400
     :home => 0
-    :start(_, _) | :resume => old @controller.vacation.steps_left * tank.step_seconds
+    :start(_, _) | :resume | :stagger(_) => old @controller.vacation.steps_left * tank.step_seconds
   }
 
   @controller.request(request, booking)

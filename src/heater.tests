@@ -1,7 +1,7 @@
 import codec
 import ./helpers { rest, shower, usable_liters }
 import ./household
-import ./requests { EventKind, steps_in }
+import ./requests { DelayMinutes, EventKind, steps_in }
 
 test "the mixing valve takes two thirds of a shower from a tank at 55 degrees" {
   expect hot_share(1_500, Tank.new()) == 1_000
@@ -270,4 +270,88 @@ test "a heater that was saved resting at the old target opens with its upper ele
   expect controller.diagnosis.alarms.keys() == [:lower_element]
   expect controller.minimum == 150 and controller.vacation.steps_left == 25_680
   expect controller.events_started == 1 and controller.last_ending == :completed
+  expect controller.delay_minutes == 0 and controller.wait_steps_left == 0
+}
+
+// ## The wait after a pause
+
+fn paused_with_delay(minutes: DelayMinutes) -> Heater {
+  var heater = Heater()
+  expect heater.request(:stagger(minutes)) == :accepted
+  expect heater.request(:start(:pause, steps_in(1_440))) == :accepted
+  heater
+}
+
+test "a wait keeps the elements off to its last step, whatever is done at the panel" {
+  minutes = each(0, 1, 120)
+  var heater = paused_with_delay(minutes)
+  shower(edit heater, 10)
+  _ = heater.request(:resume)
+  for _ in 0..minutes * 6 {
+    heater.set_minimum(50)
+    heater.repair()
+    expect heater.press_reset() and heater.powered() == none
+    heater.step(0)
+  }
+
+  expect heater.tank.heated == 0 and heater.powered() == :lower
+}
+
+test "after a pause that low water ends, a waiting heater heats just until the minimum is met" {
+  var heater = paused_with_delay(120)
+  while heater.controller.is_paused() { heater.step(1_500) }
+  expect heater.controller.wait_steps_left == 720 and usable_liters(heater) < 100
+
+  while usable_liters(heater) < 100 {
+    expect heater.powered() is not none
+    heater.step(0)
+  }
+
+  expect heater.controller.wait_steps_left > 0 and heater.powered() == none
+}
+
+test "a shower or a higher minimum that leaves the household short starts the heating in a wait" {
+  var heater = paused_with_delay(120)
+  shower(edit heater, 10)
+  _ = heater.request(:resume)
+  expect heater.powered() == none
+
+  if each(true, false) { shower(edit heater, 12) } else { heater.set_minimum(200) }
+  expect heater.controller.wait_steps_left > 0 and heater.powered() is not none
+}
+
+test "a lower element that's found burned out in a wait leaves the upper one heating to 70 degrees" {
+  var heater = paused_with_delay(120)
+  heater.damage(:lower_element)
+  shower(edit heater, 10)
+  heater.set_minimum(200)
+  rest(edit heater, 1)
+  heater.set_minimum(0)
+  while heater.controller.readings.at(:upper) < 700 {
+    expect heater.controller.wait_steps_left > 0 and heater.powered() == :upper
+    heater.step(0)
+  }
+}
+
+test "a pause that a leak ends starts a wait, which a declined request leaves alone" {
+  var heater = paused_with_delay(20)
+  shower(edit heater, 10)
+  heater.damage(:leak)
+  while heater.controller.is_paused() { heater.step(0) }
+  expect heater.request(:start(each(EventKind.all), steps_in(5))) == :declined(:fault)
+  expect heater.controller.wait_steps_left == 120 and heater.powered() == none
+}
+
+test "a wait puts off rewarming an empty house, until a tap or HOME shows that someone is short" {
+  var heater = paused_with_delay(120)
+  shower(edit heater, 6)
+  _ = heater.request(:vacation(2))
+  rest(edit heater, 41 * 60)
+  expect heater.request(:start(:pause, steps_in(60))) == :accepted
+  rest(edit heater, 60)
+  heater.set_minimum(200)
+  expect heater.controller.vacation.phase() == :rewarming and heater.powered() == none
+
+  if each(true, false) { heater.step(500) } else { _ = heater.request(:home) }
+  expect heater.controller.wait_steps_left > 0 and heater.powered() == :upper
 }

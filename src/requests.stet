@@ -3,6 +3,7 @@ import ./tank { steps_per_day, steps_per_minute }
 
 pub type Minutes = Int where 1 <= it <= 1_440
 pub type Days = Int where 1 <= it <= 365
+pub type DelayMinutes = Int where 0 <= it <= 120
 pub type BookingId = Int
 
 // The utility asks for an event, which lasts for some steps.
@@ -20,6 +21,7 @@ pub type Request =
   | resume                        // Ends the event.
   | vacation(Days)                // This replaces any vacation that's under way.
   | home                          // Ends the vacation.
+  | stagger(DelayMinutes)         // Sets how long the heater waits after a pause.
 
 // Why an event is declined, or is ended early.
 pub type Obstacle =

@@ -98,6 +98,11 @@ test "the rules hold whatever happens after the lower element burns out" (
   _ = live(burnout + happenings)
 }
 
+test "the rules hold whatever happens in the longest wait" (happenings: List<Happening>) {
+  waiting: List<Happening> = [:remote(:stagger(120)), :remote(:start(:pause, 6)), :shower(80)]
+  _ = live(waiting + happenings)
+}
+
 test "a sound heater raises no alarm and never trips" (happenings: List<Happening>) {
   heater = live(happenings.filter(happening => happening is not :damage(_)))
   expect heater.controller.diagnosis.alarms.is_empty() and not heater.is_tripped

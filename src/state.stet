@@ -88,7 +88,7 @@ pub fn State.request(edit self, request: Request) -> Answer {
   claim if result is :declined(_) { identical(self, old self) }
 
   // It overrides a booking exactly if it's an accepted event or RESUME in that booking's window.
-  spec is_override = result is :accepted and request is not :vacation(_) | :home
+  spec is_override = result is :accepted and request is not :vacation(_) | :home | :stagger(_)
   claim if old @is_on_schedule() {
     every entry in old @schedule.open {
       if is_override and entry.window.start <= @steps {
