@@ -204,7 +204,8 @@ test "a request that was written but not synced is reported as uncertain" {
 
 // The replies to every command that only looks, remote or at the panel.
 fn look() -> List<Text> {
-  [ask("STATUS"), ask("LAYERS"), ask("ENERGY"), ask("WATCH"), ask("BOOKINGS"), at_panel("STATUS")]
+  lines = ["STATUS", "LAYERS", "ENERGY", "WATCH", "BOOKINGS", "STAGGER"]
+  lines.map(line => ask(line)) + [at_panel("STATUS")]
 }
 
 test "a failing disk changes nothing in what callers and the panel are shown" {
@@ -885,5 +886,203 @@ test "a booking runs by the heater's own clock, and its record can be read while
     set_disk_fault(:full)
     expect ask("BOOK 2 06:00 240") == "ERR try_later" and ask("BOOKINGS") == "OK open=none"
     expect_record(1, "state=done paused_s=14400 cuts=0 window_wh=0")
+  })
+}
+
+// ## The wait after a pause
+
+// A caller sends each of these, and each is accepted.
+fn tell(lines: [Str]) {
+  for line in lines { expect ask(line) == "OK" }
+}
+
+// Starts an hour's pause with a delay of 20 minutes, and draws enough that the tank needs heat.
+fn pause_and_draw() {
+  tell(["STAGGER 20", "PAUSE 60"])
+  press(["TAP 100"])
+}
+
+test "a new heater has no delay, and setting one after a pause starts no wait" {
+  with_empty_house(() => {
+    expect ask("STAGGER") == "OK minutes=0 left_s=0"
+    tell(["PAUSE 60"])
+    press(["TAP 100", "ADVANCE 60"])
+    expect_status("element=lower usable_l=156")
+    for minutes in ["121", "-1", "5 5"] { expect ask("STAGGER {minutes}") == "ERR arguments" }
+
+    tell(["STAGGER 120"])
+    expect ask("STAGGER") == "OK minutes=120 left_s=0"
+    expect_status("element=lower")
+  })
+}
+
+test "a wait outlasts a crash, and its end starts the heating with no notice" {
+  with_empty_house(() => {
+    pause_and_draw()
+    press(["ADVANCE 60"])
+    expect_status("element=none usable_l=156 event=none event_left_s=0 ended=completed")
+    expect ask("STAGGER") == "OK minutes=20 left_s=1200"
+
+    power_loss()
+    start([])
+    start_watching()
+    press(["ADVANCE 19"])
+    expect_status("element=none")
+    expect ask("STAGGER") == "OK minutes=20 left_s=60"
+    press(["ADVANCE 1"])
+    expect_status("element=lower usable_l=155")
+    expect ask("STAGGER") == "OK minutes=20 left_s=0"
+    expect receive("watcher") == ""
+  })
+}
+
+test "a watcher is told of a pause's end as the wait starts, and not of a new delay" {
+  with_empty_house(() => {
+    pause_and_draw()
+    start_watching()
+    tell(["STAGGER 30"])
+    expect receive("watcher") == ""
+    press(["ADVANCE 60"])
+    expect_notice("ended=completed")
+    expect ask("STAGGER") == "OK minutes=30 left_s=1800"
+  })
+}
+
+test "RESUME starts a wait only if it ends a pause, and a new delay is for the next wait" {
+  with_empty_house(() => {
+    pause_and_draw()
+    press(["ADVANCE 30"])
+    tell(["RESUME"])
+    expect_status("element=none ended=resumed")
+    expect ask("STAGGER") == "OK minutes=20 left_s=1200"
+
+    press(["ADVANCE 5"])
+    tell(["RESUME", "STAGGER 3"])
+    expect ask("STAGGER") == "OK minutes=3 left_s=900"
+    press(["ADVANCE 15"])
+    expect_status("element=lower")
+
+    tell(["PAUSE 1"])
+    press(["ADVANCE 1"])
+    expect_status("element=none")
+    expect ask("STAGGER") == "OK minutes=3 left_s=180"
+    press(["ADVANCE 3"])
+    expect_status("element=lower")
+  })
+}
+
+test "a preheat ends a wait for good, and starts none" {
+  with_empty_house(() => {
+    pause_and_draw()
+    press(["ADVANCE 65"])
+    expect ask("STAGGER") == "OK minutes=20 left_s=900"
+    tell(["PREHEAT 1"])
+    expect_status("element=upper event=preheat")
+    expect ask("STAGGER") == "OK minutes=20 left_s=0"
+    press(["ADVANCE 1"])
+    expect_status("element=lower usable_l=158 event=none")
+    expect ask("STAGGER") == "OK minutes=20 left_s=0"
+  })
+}
+
+test "a pause ends a wait and is followed by a whole one, which VACATION and HOME leave alone" {
+  with_empty_house(() => {
+    pause_and_draw()
+    press(["ADVANCE 65"])
+    tell(["PAUSE 10"])
+    expect ask("STAGGER") == "OK minutes=20 left_s=0"
+    press(["ADVANCE 10"])
+    expect ask("STAGGER") == "OK minutes=20 left_s=1200"
+
+    tell(["VACATION 1"])
+    expect ask("PREHEAT 5") == "DECLINED vacation"
+    tell(["HOME"])
+    expect_status("element=none")
+    expect ask("STAGGER") == "OK minutes=20 left_s=1200"
+    press(["ADVANCE 20"])
+    expect_status("element=lower")
+  })
+}
+
+test "a booked pause is followed by a wait, which its record doesn't count" {
+  with_empty_house(() => {
+    tell(["STAGGER 45"])
+    expect ask("BOOK 1 06:00 240") == "OK id=1"
+    press(["ADVANCE 360", "TAP 150", "ADVANCE 240"])
+    expect_status("element=none usable_l=191")
+    expect ask("STAGGER") == "OK minutes=45 left_s=2700"
+    press(["ADVANCE 44"])
+    expect_status("element=none")
+    press(["ADVANCE 1"])
+    expect_status("element=lower")
+    record = ask("BOOKING 1")
+    expect record.ends_with(" state=done paused_s=14400 cuts=0 preheat_wh=3437 window_wh=0")
+  })
+}
+
+test "the next booking's preheat ends a wait, and a CANCEL that ends a pause starts one" {
+  with_empty_house(() => {
+    tell(["STAGGER 45"])
+    expect ask("BOOK 1 06:00 60") == "OK id=1" and ask("BOOK 1 08:00 60") == "OK id=2"
+    press(["ADVANCE 360", "TAP 150", "ADVANCE 60"])
+    expect_status("element=lower usable_l=195 event=preheat event_left_s=3600")
+    expect ask("STAGGER") == "OK minutes=45 left_s=0"
+    press(["ADVANCE 70"])
+    tell(["CANCEL 2"])
+    expect_status("event=none ended=resumed")
+    expect ask("STAGGER") == "OK minutes=45 left_s=2700"
+  })
+}
+
+test "a wait follows a pause even if the tank needs no heat, and its end starts none" {
+  with_empty_house(() => {
+    tell(["STAGGER 20", "PAUSE 10"])
+    press(["ADVANCE 10"])
+    expect ask("STAGGER") == "OK minutes=20 left_s=1200"
+    press(["ADVANCE 20"])
+    expect_status("element=none usable_l=286")
+    expect ask("STAGGER") == "OK minutes=20 left_s=0"
+  })
+}
+
+test "STAGGER overrides no booking, and even a tripped heater accepts it" {
+  with_empty_house(() => {
+    expect ask("BOOK 1 00:10 60") == "OK id=1"
+    press(["ADVANCE 15"])
+    tell(["STAGGER 5"])
+    expect_status("event=pause event_left_s=3300")
+    expect_record(1, "state=active")
+
+    overheat()
+    tell(["STAGGER 6"])
+    expect ask("STAGGER") == "OK minutes=6 left_s=0" and status("tripped") == "yes"
+  })
+}
+
+test "when callers set the delay and end a pause at once, the wait is one whole delay" {
+  with_server(() => {
+    tell(["STAGGER 1", "PAUSE 60"])
+    lines = ["STAGGER 2", "RESUME", "RESUME"]
+    for i in 0..3 { sign_in("caller-{i}") }
+    replies = simulate(only: [], () => tasks.map_index(3, i => send("caller-{i}", lines[i])))
+    expect replies.all(reply => reply == "OK")
+    expect ask("STAGGER") is "OK minutes=2 left_s=60" | "OK minutes=2 left_s=120"
+  })
+}
+
+test "whatever fails, a delay that was accepted is kept, and so is the wait that RESUME started" {
+  set_time_limit(120s)
+  (line, after) =
+    each(("STAGGER 5", "OK minutes=5 left_s=0"), ("RESUME", "OK minutes=20 left_s=1200"))
+  with_server(() => {
+    tell(["STAGGER 20", "PAUSE 60"])
+    before = ask("STAGGER")
+    sign_in("utility")
+    reply = simulate(() => send("utility", line))
+    power_loss()
+    start([])
+    if reply == "OK" { expect ask("STAGGER") == after }
+    if reply == "ERR try_later" { expect ask("STAGGER") == before }
+    expect ask("STAGGER") == before or ask("STAGGER") == after
   })
 }

@@ -1,11 +1,19 @@
 // Parses the lines that remote callers send. README.md lists the commands.
 import ./booking { Window }
-import ./requests { BookingId, Days, Minutes, Request, steps_in }
+import ./requests { BookingId, Days, DelayMinutes, Minutes, Request, steps_in }
 import ./tank { steps_per_day, steps_per_hour, steps_per_minute }
 
 pub const max_line_size = 1_024
 
-pub type Command = status | layers | energy | watch | bookings | booking(BookingId) | change(Change)
+pub type Command =
+  | status
+  | layers
+  | energy
+  | watch
+  | bookings
+  | booking(BookingId)
+  | stagger
+  | change(Change)
 
 // A command that has to be saved before it's answered.
 pub type Change = request(Request) | book(Window) | cancel(BookingId)
@@ -32,9 +40,11 @@ pub fn parse(line: [u8]) -> Command {
     ["CANCEL", id] => :change(:cancel(parse_number(id)))
     ["BOOKINGS"] => :bookings
     ["BOOKING", id] => :booking(parse_number(id))
+    ["STAGGER"] => :stagger
+    ["STAGGER", minutes] => :change(:request(:stagger(parse_delay(minutes))))
     [
       "STATUS" | "LAYERS" | "ENERGY" | "WATCH" | "PAUSE" | "PREHEAT" | "RESUME" | "VACATION"
-        | "HOME" | "BOOK" | "CANCEL" | "BOOKINGS" | "BOOKING",
+        | "HOME" | "BOOK" | "CANCEL" | "BOOKINGS" | "BOOKING" | "STAGGER",
       ..,
     ] => fail BadLine.arguments
     else => fail BadLine.unknown
@@ -48,6 +58,10 @@ fn parse_minutes(word: Str) -> Minutes {
 }
 
 fn parse_days(word: Str) -> Days { Days.of(parse_number(word)) else fail BadLine.arguments }
+
+fn parse_delay(word: Str) -> DelayMinutes {
+  DelayMinutes.of(parse_number(word)) else fail BadLine.arguments
+}
 
 // Reads a day and HH:MM, as steps since midnight on day 1.
 fn parse_start(day: Str, time: Str) -> Size {

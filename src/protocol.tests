@@ -36,6 +36,13 @@ test "a length of time has to be a whole number in range" {
   expect parse("{each("PAUSE", "PREHEAT", "VACATION")} {minutes}") fails :arguments
 }
 
+expect parse("STAGGER 0") == :change(:request(:stagger(0)))
+
+test "a delay has to be a whole number of minutes, up to 120" {
+  minutes = each("121", "-1", "+5", "1.5", "5 5", "soon", "99999999999999999999")
+  expect parse("STAGGER {minutes}") fails :arguments
+}
+
 test "any bytes are parsed or rejected" (line: List<u8>) {
   _ = parse(line) catch _ { return }
 }

@@ -69,6 +69,7 @@ pub fn handle_connection(edit connection: listener.Connection, tokens: config.To
       } else {
         report.refusal(:unknown_id)
       }
+      :stagger => "OK {report.stagger(state.heater)}"
       :change(change) => carry_out(change)
     }
 

@@ -76,6 +76,11 @@ pub fn energy(water: Tank) -> Text {
   "{sources} stored_j={water.layers.sum()} used_j={water.used} lost_j={water.lost}"
 }
 
+pub fn stagger(heater: Heater) -> Text {
+  controller = heater.controller
+  "minutes={controller.delay_minutes} left_s={controller.wait_steps_left * step_seconds}"
+}
+
 pub fn open_ids(bookings: Schedule) -> Text {
   ids = bookings.open.map(entry => "{entry.id}")
   "open={if ids.is_empty() { "none" } else { ids.join(",") }}"
