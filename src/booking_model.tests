@@ -1,11 +1,12 @@
-// Compares the bookings with a slow model that was written from README.md's words. The model drives
-// a heater of its own as a plain caller, and keeps track of whose event is under way by itself.
+// Compares the bookings and the waits with a slow model that was written from README.md's words.
+// The model drives a heater of its own as a plain caller. It keeps track of whose event is under
+// way, and of when a wait ends, by itself.
 import ./booking { Window }
 import ./controller { Minimum }
 import ./faults { Fault }
 import ./heater { Heater }
 import ./household { Household }
-import ./requests { EventKind, Request }
+import ./requests { DelayMinutes, EventKind, Request }
 import ./rules
 import ./state { State }
 
@@ -29,6 +30,9 @@ data Model {
   now: Int = 0,
   entries: List<Entry> = [],
   running: (Int, EventKind)? = none,  // a booking's id and its own event
+  delay: Int = 0,
+  was_paused: Bool = false,
+  wait_end: Int = 0,
 }
 
 fn Model.open(self) -> List<Entry> {
@@ -53,6 +57,7 @@ fn Model.cancel(edit self, id: Int) {
 }
 
 fn Model.request(edit self, request: Request) {
+  if request is :stagger(minutes) { @delay = minutes * 60 }
   if @heater.request(request) is :declined(_) { return }
   if request is :vacation(_) | :home | :stagger(_) { return }
   @running = none
@@ -110,14 +115,23 @@ fn Model.check_rules(edit self) {
   }
 }
 
+fn Model.track_wait(edit self) {
+  event = @heater.controller.event
+  if @was_paused and event is none { @wait_end = @now + @delay }
+  if event is not none { @wait_end = @now }
+  @was_paused = event?.kind == :pause
+}
+
 // Ends a step or a command.
 fn compare(state: State, edit model: Model) {
   model.check_rules()
+  model.track_wait()
   rules.check(state.heater)
 
   (real, plain) = (state.heater.controller, model.heater.controller)
   expect real.event?.kind == plain.event?.kind and real.event?.steps_left == plain.event?.steps_left
   expect real.events_started == plain.events_started and real.last_ending == plain.last_ending
+  expect real.wait_steps_left * 10 == max(model.wait_end - model.now, 0)
   expect state.heater.tank == model.heater.tank
   expect state.schedule.open.map(entry => entry.id) == model.open().map(entry => entry.id)
   for entry in model.entries {
@@ -214,5 +228,16 @@ test "bookings agree with a plain model, whatever happens" (happenings: List<Hap
   set_time_limit(120s)
   for opening in Opening.all {
     live(lead_up_to(opening) + happenings + [Happening.run_slots(8)])
+  }
+}
+
+test "so do the waits, and the bookings of a heater that has a delay" (
+  minutes: DelayMinutes,
+  happenings: List<Happening>,
+) {
+  set_time_limit(120s)
+  stagger: List<Happening> = [:remote(:stagger(minutes))]
+  for opening in [Opening.paused, :drained, :repaired] {
+    live(stagger + lead_up_to(opening) + happenings + [Happening.run_slots(8)])
   }
 }

@@ -1,3 +1,4 @@
+import ./helpers { usable_liters }
 import ./report
 import ./sensors
 import ./tank { steps_per_day, steps_per_hour }
@@ -99,4 +100,22 @@ test "only the try at a window's start needs no spare water" {
   state.heater.set_minimum(150)
   state.follow_bookings()
   expect state.heater.controller.is_paused() == is_paused
+}
+
+test "with the family home, the longest delay holds the heat back after 56 windows unless it's short" {
+  var state = State()
+  _ = state.request(:stagger(120))
+  for day in 0..28 {
+    for hour in [6, 17] {
+      window = Window { start: day * steps_per_day + hour * steps_per_hour, minutes: 240 }
+      _ = state.book(window)
+      state.advance(window.end() - state.steps)
+      for _ in 0..2 * steps_per_hour {
+        expect (state.heater.powered() is not none) == (usable_liters(state.heater) < 100)
+        state.advance(1)
+      }
+
+      expect state.heater.powered() is not none
+    }
+  }
 }

@@ -104,6 +104,19 @@ def the_records_are_still_there(records):
     assert records == {id: fields(caller.ask(f"BOOKING {id}")) for id in records}
 
 
+def start_the_longest_wait():
+    caller = Caller()
+    assert caller.ask("STAGGER 120") == "OK" and caller.ask("PAUSE 60") == "OK"
+    panel("TAP 60")
+    assert panel("ADVANCE 61")["ended"] == "completed"
+
+
+def the_wait_is_still_there_until_its_time_is_up():
+    assert Caller().ask("STAGGER") == "OK minutes=120 left_s=7140"
+    assert panel("ADVANCE 118")["element"] == "none"
+    assert panel("ADVANCE 1")["element"] != "none"
+
+
 def trip():
     panel("BREAK stuck_relay")
     assert panel("ADVANCE 1440")["tripped"] == "yes"
@@ -129,6 +142,12 @@ try:
     many_callers_are_answered_and_told()
     the_longest_vacation_ends_with_hot_water_and_the_energy_adds_up()
     records = the_fullest_schedule_is_carried_out()
+    start_the_longest_wait()
+    server.kill()
+    server.wait()
+
+    server = start(speed=0)
+    the_wait_is_still_there_until_its_time_is_up()
     trip()
     server.kill()
     server.wait()
