@@ -31,6 +31,7 @@ pub type Controller {
   pub readonly delay_minutes: DelayMinutes = 0,
   pub readonly wait_steps_left: Size = 0,
 }
+  claim @event is none or @wait_steps_left == 0
 
 pub Controller is Bytes {
   version = 2
@@ -73,6 +74,7 @@ pub fn Controller.is_paused(self) -> Bool { @event?.kind == :pause }
 // Takes the readings at the end of a step.
 pub fn Controller.step(edit self, readings: Readings) {
   claim carries_on(old self, self, 1)
+  claim waits_as_due(old self, self, 1)
   claim @vacation.steps_left == max(old @vacation.steps_left - 1, 0)
   claim if @event is some(event) { not is_obstructed(self, event.kind) }
   claim @vacation.quiet_steps
@@ -219,4 +221,23 @@ pub spec fn carries_on(before: Controller, after: Controller, steps: Int) -> Boo
       and event.booking == was.booking
       and event.steps_left == was.steps_left - steps
   }
+}
+
+// Whether the wait is what it should be after this many steps. An event leaves none, a pause that
+// has just ended leaves the whole delay, and otherwise it only counts down.
+pub spec fn waits_as_due(before: Controller, after: Controller, steps: Int) -> Bool {
+  if after.event is not none { return after.wait_steps_left == 0 }
+  if before.event?.kind == :pause {
+    return after.wait_steps_left * 10 == before.delay_minutes * 60
+  }
+
+  after.wait_steps_left == max(before.wait_steps_left - steps, 0)
+}
+
+// Whether there's a wait, and neither rule 2 nor rule 8 in NOTES.md can call for heat.
+pub spec fn is_held_back(controller: Controller) -> Bool {
+  is_away = controller.vacation.steps_left > 0 and controller.vacation.quiet_steps * 10 >= 86_400
+  has_enough = controller.readings.usable_ml() >= controller.minimum * 1_000
+  controller.wait_steps_left > 0
+    and (is_away or (has_enough and not controller.diagnosis.alarms.has(:lower_element)))
 }

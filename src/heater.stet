@@ -2,7 +2,9 @@
 part detection, heater_lemmas
 
 import bytes { Bytes }
-import ./controller { Controller, Minimum, carries_on, is_obstructed, stands_in_the_way }
+import ./controller {
+  Controller, Minimum, carries_on, is_held_back, is_obstructed, stands_in_the_way, waits_as_due,
+}
 import ./diagnosis
 import ./faults { Fault, burnout_of }
 import ./requests { Answer, BookingId, Request }
@@ -84,6 +86,13 @@ pub type Heater {
 
   // Besides time and requests, only an obstacle changes one.
   claim every method except [step, request] { carries_on(old @controller, @controller, 0) }
+
+  // **Waits.** Only a pause's end starts one, and only time or a new event shortens it.
+  claim every method except [step] { waits_as_due(old @controller, @controller, 0) }
+  claim every method except [request] { @controller.delay_minutes == old @controller.delay_minutes }
+
+  // The utility gets no early peak, unless the showers need the heat.
+  claim if is_held_back(@controller) { @controller.element is none }
 
   // **Showers.** A household that drew water in the last day, and is short of it, has an element
   // switched on, unless the heater has tripped or has found its lower element burned out.
@@ -227,6 +236,16 @@ pub fn Heater.step(edit self, demand: Demand) {
   claim carries_on(old @controller, @controller, 1)
   claim @controller.vacation.steps_left == max(old @controller.vacation.steps_left - 1, 0)
 
+  // A wait counts down, and once it's over, the heater doesn't rest while the tank needs heat.
+  claim waits_as_due(old @controller, @controller, 1)
+  claim if @controller.wait_steps_left == 0
+      and not @controller.is_paused()
+      and not @is_tripped
+      and not has_alarm(self, :lower_element)
+      and @controller.vacation.phase() is not :cooling {
+    @controller.element is not none or @tank.layers[1] >= tank.heat_at(500)
+  }
+
   // Any draw shows that someone is home.
   claim @controller.vacation.quiet_steps
     == if demand > 0 { 0 } else { old @controller.vacation.quiet_steps + 1 }
@@ -307,6 +326,9 @@ pub fn Heater.request(edit self, request: Request, booking: BookingId? = none) -
     :home => 0
     :start(_, _) | :resume | :stagger(_) => old @controller.vacation.steps_left * tank.step_seconds
   }
+
+  claim @controller.delay_minutes
+    == if request is :stagger(minutes) { minutes } else { old @controller.delay_minutes }
 
   @controller.request(request, booking)
 }

@@ -1,7 +1,7 @@
 // The bookings that are open, and those that closed last.
 import bytes { Bytes }
 import ./booking { Booking, Stage, Window }
-import ./controller { Event, is_obstructed }
+import ./controller { Event, is_obstructed, waits_as_due }
 import ./heater { Heater }
 import ./promises
 import ./requests { BookingId }
@@ -123,6 +123,10 @@ pub fn Schedule.follow(edit self, edit heater: Heater, now: Size) {
   // It never ends an event but by starting a booking's, and can't pass one off as a caller's.
   claim heater.controller.event == old heater.controller.event
     or heater.controller.event?.booking is not none
+
+  // It only ends a wait by starting an event, and leaves the delay alone.
+  claim waits_as_due(old heater.controller, heater.controller, 0)
+  claim heater.controller.delay_minutes == old heater.controller.delay_minutes
 
   spec is_ready = promises.stages_are_nearly_true(old self, now)
     and promises.is_called_for(old heater.controller.event, old self, now)

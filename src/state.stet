@@ -3,7 +3,7 @@
 import server/saved_state
 import server/store
 import ./booking { Booking, Window }
-import ./controller { is_obstructed }
+import ./controller { is_obstructed, waits_as_due }
 import ./heater { Heater }
 import ./household { Household }
 import ./promises
@@ -60,6 +60,7 @@ pub fn State.advance(edit self, steps: Size) {
 
 fn State.step(edit self) {
   claim if old @is_on_schedule() { @is_on_schedule() }
+  claim waits_as_due(old @heater.controller, @heater.controller, 1)
 
   // A record counts this step's seconds exactly if its own pause ran, and likewise the heat.
   claim promises.all_count_a_step(
@@ -85,6 +86,7 @@ fn State.step(edit self) {
 
 pub fn State.request(edit self, request: Request) -> Answer {
   claim if old @is_on_schedule() { @is_on_schedule() }
+  claim waits_as_due(old @heater.controller, @heater.controller, 0)
   claim if result is :declined(_) { identical(self, old self) }
 
   // It overrides a booking exactly if it's an accepted event or RESUME in that booking's window.
@@ -110,6 +112,7 @@ pub fn State.request(edit self, request: Request) -> Answer {
 
 pub fn State.book(edit self, window: Window) -> BookingId {
   claim if old @is_on_schedule() { @is_on_schedule() }
+  claim waits_as_due(old @heater.controller, @heater.controller, 0)
   claim if fails { identical(self, old self) }
 
   id = @schedule.book(window, @steps)
@@ -119,6 +122,7 @@ pub fn State.book(edit self, window: Window) -> BookingId {
 
 pub fn State.cancel(edit self, id: BookingId) {
   claim if old @is_on_schedule() { @is_on_schedule() }
+  claim waits_as_due(old @heater.controller, @heater.controller, 0)
   claim if fails { identical(self, old self) }
   claim succeeds == (old @schedule.open).any(entry => entry.id == id)
   claim @schedule.open.all(entry => entry.id != id)
