@@ -41,6 +41,8 @@ time is in the heater's own, simulated time.
 | `CANCEL id` | Closes an open booking, and ends its own event. For a closed one it's `DECLINED closed` |
 | `BOOKINGS` | Lists the open ids, earliest window first, as `open=2,3,1` or `open=none` |
 | `BOOKING id` | Reports a booking's record |
+| `STAGGER minutes` | Sets the *delay* in heating after a pause, from 0 to 120 minutes. It starts at 0, and is never declined |
+| `STAGGER` | Reports the delay, and the seconds that a wait has to go, as `minutes=20 left_s=1200` |
 | `STATUS` | Reports the fields below, as `name=value` |
 | `WATCH` | The same, and from then on sends `NOTICE` and the status, between replies, when `event`, `vacation`, `tripped` or `alarms` changes |
 | `LAYERS` | Reports each layer's temperature, from the top down |
@@ -97,6 +99,16 @@ last, and any other id is `ERR arguments`. A record looks like this:
 | `paused_s`, `cuts` | How long its own pauses have run, and how many were cut |
 | `preheat_wh` | The rise in `heated_j` during its own preheat, rounded down to watt-hours |
 | `window_wh` | The same while it was `active`, paused or not |
+
+## The wait after a pause
+However a pause ends, whether a caller's or a booking's, the heater then *waits* for its delay before
+it goes back to its ordinary heating. So a fleet's heaters needn't all come on together.
+- A wait's length is the delay when the pause ended, and a later STAGGER doesn't change it.
+- A new event starts as usual, and ends the wait for good. A preheat's end starts no wait.
+- A wait isn't an event. The status has `event=none`, watchers aren't told of its end, and it adds
+  nothing to `paused_s`.
+- **The showers come first.** A waiting heater still heats while the household is home, and either
+  usable water is below its minimum or there's a `lower_element` alarm. The wait goes on counting down.
 
 ## The front panel
 `tmp/main panel COMMAND` stands for someone at the heater. It goes through a Unix socket (`--socket`,
@@ -160,6 +172,14 @@ These are about bookings.
 - An accepted PAUSE, PREHEAT or RESUME overrides the booking whose window it's in, and closes no
   other. CANCEL closes an open booking, and leaves any event but that booking's own.
 
+These are about waits. All of the above holds during one too.
+- A wait starts exactly when a pause ends and no event takes its place, with the delay that's set then.
+  It counts down with the clock, and only a new event ends it sooner. Only STAGGER changes the delay.
+- During one, no element is switched on unless the household is home, and is short of water by the
+  sensors or has an alarm for the lower element.
+- Once it has run out, an element is on if any layer but the bottom one is below 50 °C, unless there's
+  a new pause, a trip, an alarm for the lower element or a vacation that's `cooling`.
+
 These are about connections. They trust the library's token check and store, and the user id that the
 system gives.
 - No remote command runs until the caller's token has passed, and a request gets `OK` only once the
@@ -172,8 +192,8 @@ system gives.
 The rest is only tested. That includes finding a fault from spells of under a minute, how much of
 the family's water comes out cold, how true the physics is to a real tank, when a vacation cools and
 rewarms it, the pace of the clock, parsing, the wording and figures of replies, and that trips,
-bookings and accepted requests survive a crash. The proofs don't rule out a panic: overflow of the
-counters and balances is checked at run time.
+bookings, waits and accepted requests survive a crash. The proofs don't rule out a panic: overflow of
+the counters and balances is checked at run time.
 
 ## How it's built
 In src/, **tank** is the water, and **household** draws it. **controller** decides, from the
