@@ -174,11 +174,12 @@ These are about bookings.
 
 These are about waits. All of the above holds during one too.
 - A wait starts exactly when a pause ends and no event takes its place, with the delay that's set then.
-  It counts down with the clock, and only a new event ends it sooner. Only STAGGER changes the delay.
+  It counts down with the clock, and only a new event ends it sooner. The delay only changes when the
+  heater is asked to set it.
 - During one, no element is switched on unless the household is home, and is short of water by the
   sensors or has an alarm for the lower element.
-- Once it has run out, an element is on if any layer but the bottom one is below 50 °C, unless there's
-  a new pause, a trip, an alarm for the lower element or a vacation that's `cooling`.
+- A step that leaves no wait or pause has an element on if any layer but the bottom one is below 50 °C,
+  unless there's a trip, an alarm for the lower element or a vacation that's `cooling`.
 
 These are about connections. They trust the library's token check and store, and the user id that the
 system gives.
