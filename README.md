@@ -128,67 +128,73 @@ nothing, prints `ERR auth` and exits with 1.
 
 ## What's proved
 These hold after every command and every ten-second step, whatever is broken, and whether a caller or a
-booking started the event.
+booking started the event. They say what the heater does with a request once it has it. That a caller's
+line reaches it as that request, and that the reply tells the truth, are only tested. *Switched on* is
+what the heater chooses, so a stuck relay may power the lower element when neither is switched on.
 - There's never a pause while usable water is below the minimum, by the sensors or by the layers' true
-  heat. How much of that water a shower then gets is only tested. A pause is accepted exactly when the
-  sensors show enough water and there's no trip or alarm. During one, the elements take no power unless
-  the relay is stuck.
+  heat. How much of that water a shower then gets is only tested.
+- A pause is accepted exactly when the sensors show enough water and there's no trip or alarm. During
+  one, the elements take no power unless the relay is stuck.
 - An accepted event goes on until its time is up, an obstacle arises, a caller ends or replaces it,
   or a booking's pause replaces it. An obstacle that declines or ends one is really there, though
   `low_water` may come up to a liter early.
 - A preheat has an element switched on from its start until every layer but the bottom one is at
   70 °C, and again whenever one of those is below 65 °C.
-- A vacation lasts as long as was asked, unless a caller ends or replaces it.
-- A household that drew water in the last day, and is below its minimum, has an element switched on,
-  unless the heater has tripped or has an alarm for its lower element. An element with an alarm is
-  never switched on.
-- With an alarm for the lower element, the upper one is on unless the top four layers are at 65 °C,
-  or there's a trip or an alarm for it too. That makes 117 liters, which may be less than the minimum.
-  Once on, it goes on until those layers are at 70 °C. This leaves out a vacation in which nobody has
-  drawn water for a day.
-- An alarm only ever names a part that's really broken. Whatever callers send and the taps draw, a
-  leak has one within nine minutes, a burned-out element once it has been switched on for an unbroken
-  minute, and a stuck relay once it has heated unasked for as long.
+- A vacation lasts as long as was asked, unless a caller ends or replaces it. That bookings leave it
+  alone is only tested.
+- If the household drew water in the last day and is below its minimum, an element is switched on,
+  unless the heater has tripped or has an alarm for its lower element.
+- With that alarm, the upper element is on whenever one of the top four layers is below 65 °C, and stays
+  on until all four are at 70 °C. So it only rests with 117 liters or more, which may be less than the
+  minimum. This needs the household to be *home*, which it is unless there's a vacation and nobody has
+  drawn water for a day. A trip, or an alarm for the upper element too, stops it.
+- An alarm only ever names a part that's really broken. An element with an alarm is never switched on.
+- Whatever callers send and the taps draw, a leak raises its alarm within nine minutes. A burned-out
+  element does within an unbroken minute of being switched on, and a stuck relay within an unbroken
+  minute of heating unasked.
 - A step never takes more electricity than one element does. The heater has no state in which two are on.
 - The tank trips at 85 °C and no sooner, never reaches 86 °C, and takes no power while it's tripped.
-  It only trips if the relay is stuck and the lower element works, so never while the upper one is
-  running hotter.
+  It only trips if the relay is stuck and the lower element works. So running the upper one hotter,
+  with the lower one out, never trips it.
 - Only the reset button clears a trip, in any change that's saved. It works exactly when the whole
   tank is below 75 °C.
 - A declined request changes nothing. Only MINIMUM changes the minimum, and only REPAIR mends a fault
-  or clears an alarm. The compiler keeps those two, RESET and BREAK to the panel's code.
+  or clears an alarm. Only the panel can use MINIMUM, REPAIR, RESET and BREAK.
 - The tank's heat is exactly what it began with and was given, less what was used and lost.
 
 These are about bookings.
 - A booking pauses the heater only inside its window, and preheats it only in the 120 minutes before.
   Once closed, it does neither. That holds in every change that's saved.
-- Each of its events starts exactly when it's due, and it preheats once at most. Noticing and counting
-  a cut, which starts the 15 minutes, is only tested.
-- A step adds ten seconds to a record exactly if its own pause ran, and adds the step's heat exactly if
-  its own preheat ran or it was `active`. No remote command adds to those. A closed record never
-  changes, and is only dropped as the oldest of 100.
+- Its preheat and its pauses start exactly when they're due, going by what it remembers of its earlier
+  preheat and cuts. That it remembers them rightly is only tested, so "once at most", the 15 minutes
+  after a cut and the count in `cuts` aren't fully proved.
+- A record counts exactly the seconds of its own pauses, the heat of its own preheat, and the heat while
+  it was `active`. No remote command adds to those. A closed record never changes, and is only dropped
+  as the oldest of 100.
 - A window is booked exactly when it's in range and free, and fewer than 20 are open. Open windows
   never overlap, and no id is given twice. Which refusal a caller gets is only tested.
 - An accepted PAUSE, PREHEAT or RESUME overrides the booking whose window it's in, and closes no
-  other. CANCEL closes an open booking, and leaves any event but that booking's own.
+  other. CANCEL closes an open booking, and never ends a caller's event or another booking's.
 
 These are about waits. All of the above holds during one too.
 - A wait starts exactly when a pause ends and no event takes its place, with the delay that's set then.
   It counts down with the clock, and only a new event ends it sooner. The delay only changes when the
   heater is asked to set it.
-- During one, no element is switched on unless the household is home, and is short of water by the
-  sensors or has an alarm for the lower element.
-- A step that leaves no wait or pause has an element on if any layer but the bottom one is below 50 °C,
-  unless there's a trip, an alarm for the lower element or a vacation that's `cooling`.
+- During one, no element is switched on unless the household is home, and either the sensors show less
+  than its minimum or there's an alarm for the lower element.
+- Heating comes back. After any step with no wait or pause left, an element is on if any layer but the
+  bottom one is below 50 °C, unless there's a trip, an alarm for the lower element or a vacation that's
+  `cooling`.
 
 These are about connections. They trust the library's token check and store, and the user id that the
 system gives.
-- No remote command runs until the caller's token has passed, and a request gets `OK` only once the
-  store has saved it.
+- No remote command runs until the caller's token has passed.
+- A caller's request gets `OK` only after a save has succeeded. That the save holds that request, and
+  that the panel's `OK` waits for a save too, are only tested.
 - The panel runs no command for another user, and the panel command neither writes to another user's
   socket nor reads from it. That it then prints `ERR auth` is only tested.
-- The summary that decides when a watcher gets a notice changes whenever `vacation`, `tripped` or
-  `alarms` does, or an event starts or ends. Sending the notice is only tested.
+- A watcher is due a notice whenever an event has started or ended since its last one, or `vacation`,
+  `tripped` or `alarms` is different. Sending the notice is only tested.
 
 The rest is only tested. That includes finding a fault from spells of under a minute, how much of
 the family's water comes out cold, how true the physics is to a real tank, when a vacation cools and
