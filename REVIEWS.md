@@ -39,3 +39,39 @@ from a new heater at speed 0, with the family AWAY.
 In a scratch copy, I made three slips together, and `stet prove` still passed: RESUME replied `OK` without
 reaching the heater, CANCEL also ended a vacation, and a booking forgot its preheat at each step. The
 program has none of these.
+
+## 2027-01-08, a second look at the same code (13540ac)
+**I found no bug.** I tried these on the built server, where the review above didn't look.
+- 81,000 commands against a separate model, with the code's physics but the tickets' rules for events,
+  bookings and waits. They aimed at each rule's edge, mostly on heaters that had stopped in the middle of
+  a minute. Every answer matched. The family was away, and the only fault was a leak.
+- The running clock at five speeds, with 300 callers flooding it, and after a freeze. 60 stops by four
+  signals while callers were booking, which lost nothing that had got `OK`.
+- All 15 mixes of faults during a booked pause, `room_wh` against 300 preheats, and the family's showers
+  under four patterns of pauses.
+- Two million commands and 30,000 saves, with memory flat and the journal compacting. A watcher that never
+  reads, and more strangers than there are slots.
+- data/ through a link, among other files and inside another heater's. A file or a link at the socket's
+  path, odd TOKENS and panel words, going back to the build before STAGGER (it refuses, and harms
+  nothing), and README.md's example.
+
+### For the owner to decide
+None of these clearly breaks a rule, but they could hurt or mislead someone. Each starts from a new heater,
+at speed 0 unless it says otherwise.
+1. **One overnight pause can give the family a cold shower,** since a pause doesn't look ahead. With the
+   family home, ADVANCE 2760, PAUSE 720, ADVANCE 558 leaves the top layer at 33.5 °C as a shower ends, against
+   51.5 °C with no pause. Low water did end the pause, but too late for the showers that followed. Sent
+   every night at 22:00, it did that on one morning of 14. Booking whole days, which leaves no time to
+   preheat, did it on two.
+2. **Catching up can swallow a pause that has just been accepted.** At speed 1, freeze the server for 80
+   seconds, send PAUSE 1, and let it go on. The reply is `OK`, and 0.2 seconds later the status has
+   `element=lower ended=completed`. The pause was spent on time that had passed before it was asked for.
+3. **A watcher that keeps up can still miss a change** inside one ADVANCE, or one second of a fast clock.
+   AWAY, VACATION 9, ADVANCE 2000, WATCH, TAP 50, ADVANCE 1500 sends no notice, though `vacation` went to
+   `waiting` and back. After AWAY, BOOK 1 06:00 240, ADVANCE 360, TAP 260, a watcher at speed 3600 is shown
+   only one of the two cuts. The other gives a notice with `event=pause ended=none`.
+4. **A restart from another folder gives a new heater, with no trip or bookings,** since data/ is relative.
+   It only logs a warning. With DATA_THERE=1 it refuses to start, but README.md doesn't mention that.
+5. **A panel command that fails may still run.** With the server frozen, `panel MINIMUM 33` gives up after
+   30 seconds, and exits with 1. The minimum becomes 33 once the server goes on.
+6. **A token with a space inside it can never sign in,** though the server takes it with no warning.
