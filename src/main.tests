@@ -497,6 +497,16 @@ test "no remote command or power cut changes the minimum or clears an alarm" {
   })
 }
 
+test "a new heater keeps enough water that an overnight pause leaves the showers warm" {
+  with_server(() => {
+    press(["ADVANCE 2760"])
+    expect ask("PAUSE 720") == "OK"
+    press(["ADVANCE 558"])
+    expect ask("LAYERS").starts_with("OK 43.6 ")
+    expect_status("time=07:18 element=upper usable_l=34 minimum_l=120 ended=low_water")
+  })
+}
+
 // ## With an element out
 
 // The status has each of these fields.
