@@ -13,6 +13,32 @@ test "an ordinary week has no cold shower, and takes about 12 kilowatt-hours a d
   expect state.heater.tank.heated / 3_600_000 / 7 is 10..=13
 }
 
+// How many days of a new heater's first week have any cold water, with this pause on each.
+fn cold_days(start_hour: Int, hours: Int) -> Int {
+  var state = State(), days = Set<Int>()
+  for step in 0..7 * steps_per_day {
+    if step % steps_per_day == start_hour * steps_per_hour {
+      _ = state.request(:start(:pause, hours * steps_per_hour))
+    }
+
+    is_cold = tank.temperature_of(state.heater.tank.hottest()) < sensors.shower_temperature
+    if is_cold and household.demand(step) > 0 { days.add(step / steps_per_day) }
+    state.advance(1)
+  }
+
+  days.size
+}
+
+// A pause doesn't look ahead, so a very long one can still cost a shower.
+test "whenever a daily pause starts, 8 hours costs no shower, and 12 does on under 2% of days" {
+  set_time_limit(120s)
+  (hours, most_days) = each((8, 0), (12, 3))
+  var days = 0
+  for start_hour in 0..24 { days += cold_days(start_hour, hours) }
+
+  expect days <= most_days
+}
+
 // Returns whether the store would save this edit of a heater that has tripped and then cooled.
 fn is_allowed(make_edit: fn(edit State)) -> Bool {
   var before = State()
