@@ -35,7 +35,6 @@
 - Only the panel clears a trip or sets the minimum.
 - Every token has the same rights, so any caller may replace or end another's event or vacation.
 - Usable water is the heat in the layers at 40 °C or more, and not what a shower then gets.
-- A pause ends when the water falls below the minimum, and doesn't look ahead.
 - A vacation cools the tank after a day with no draw, whether or not the household wanted it.
 - A new event replaces the one that's under way, and a new vacation replaces the old. A pause leaves
   a vacation as it is. RESUME and HOME are accepted even when there's nothing to end.

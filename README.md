@@ -67,6 +67,9 @@ preheat). After `ERR arguments` or `ERR try_later` nothing has changed. After `E
 reply, a request may have been saved, so ask for the status or the bookings. A failed sign-in,
 `ERR unknown`, `ERR too_long` and `ERR full` close the connection.
 
+A pause doesn't look ahead, and only ends once usable water is below the minimum. So a very long one can
+cost a shower.
+
 While there's a `lower_element` alarm, the upper element heats to 70 °C in place of 55 °C, to keep
 the showers warm until the repair.
 
@@ -119,7 +122,7 @@ nothing, prints `ERR auth` and exits with 1.
 | Command | What it does |
 |-|-|
 | `STATUS` | Nothing else |
-| `MINIMUM liters` | Sets the household's minimum, from 0 to 200. It starts at 100 |
+| `MINIMUM liters` | Sets the household's minimum, from 0 to 200. It starts at 120, and a saved heater keeps its own |
 | `RESET` | Clears a trip. It's `DECLINED too_hot` until the tank is below 75 °C |
 | `BREAK fault`, `REPAIR` | Causes one of the faults under `alarms`, or mends them all and clears the alarms |
 | `TAP liters` | Runs a tap, at 12 liters a minute, for up to 1000 liters |

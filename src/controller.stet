@@ -11,6 +11,9 @@ import ./vacation { Vacation }
 // any minimum can be met.
 pub type Minimum = Int where 0 <= it <= 200
 
+// A pause doesn't look ahead, so this leaves enough for the showers that come as one ends.
+const first_minimum = 120
+
 pub data Event {
   kind: EventKind,
   steps_left: Size,
@@ -19,7 +22,7 @@ pub data Event {
 
 pub type Controller {
   pub readonly readings: Readings,
-  pub readonly minimum: Minimum = 100,
+  pub readonly minimum: Minimum = 100,  // This default is only for reading old saves.
   pub readonly event: Event? = none,
   pub readonly events_started: Size = 0,
   pub readonly last_ending: Ending? = none,  // of the latest event, once it has ended
@@ -67,7 +70,9 @@ data ControllerV1 {
 
 pub ControllerV1 is Bytes
 
-pub fn Controller.new(readings: Readings) -> Controller { Controller { readings } }
+pub fn Controller.new(readings: Readings) -> Controller {
+  Controller { readings, minimum: first_minimum }
+}
 
 pub fn Controller.is_paused(self) -> Bool { @event?.kind == :pause }
 

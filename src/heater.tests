@@ -43,7 +43,7 @@ test "a pause switches the element off at once, and lasts exactly as long as was
 test "a pause ends in the very step that takes the water below the minimum" {
   var heater = Heater()
   expect heater.request(:start(:pause, steps_in(120))) == :accepted
-  while usable_liters(heater) >= 100 {
+  while usable_liters(heater) >= 120 {
     expect heater.controller.is_paused() and heater.powered() == none
     heater.step(1_500)
   }
@@ -57,7 +57,7 @@ test "a pause is declined until the tank has recovered" {
   shower(edit heater, 40)
   expect heater.request(:start(:pause, steps_in(1))) == :declined(:low_water)
 
-  while usable_liters(heater) < 100 { heater.step(0) }
+  while usable_liters(heater) < 120 { heater.step(0) }
   expect heater.request(:start(:pause, steps_in(1))) == :accepted
 }
 
@@ -237,6 +237,7 @@ test "without more heat, a shower gets less than the usable water, since it mixe
   expect usable_liters(full) == 288 and liters_of_shower(edit full) == 232
 
   var low = Heater()
+  low.set_minimum(100)
   expect low.request(:start(:pause, steps_in(600))) == :accepted
   while low.controller.is_paused() { low.step(1_500) }
 
@@ -250,6 +251,11 @@ data Saved { heater: Heater }
 
 Saved is Bytes { is_saved = true }
 
+fn open_saved(hex: [u8]) -> Heater {
+  saved = codec.from_hex(hex) else panic("that isn't hex")
+  bytes.try_decode<Saved>(saved)?.heater else panic("the saved heater doesn't open")
+}
+
 // This was saved with a version 1 controller. It has a lower_element alarm, no element on, and its
 // top four layers at 54 degrees.
 const saved_hex = concat([
@@ -261,8 +267,7 @@ const saved_hex = concat([
 ])
 
 test "a heater that was saved resting at the old target opens with its upper element on" {
-  saved = codec.from_hex(saved_hex) else panic("that isn't hex")
-  heater = bytes.try_decode<Saved>(saved)?.heater else panic("the saved heater doesn't open")
+  heater = open_saved(saved_hex)
   expect heater.powered() == :upper
 
   controller = heater.controller
@@ -272,6 +277,17 @@ test "a heater that was saved resting at the old target opens with its upper ele
   expect controller.events_started == 1 and controller.last_ending == :completed
   expect controller.delay_minutes == 0 and controller.wait_steps_left == 0
 }
+
+// This was saved when it was new, by a build whose heaters started with a minimum of 100.
+const saved_new_hex = concat([
+  "81cb1185a156e49801a001a48efe84c804e81e0f9188fb00ea0cd4fd2d00d4fd2d00d4fd2d00",
+  "d4fd2d00d4fd2d00d4fd2d00d4fd2d00d4fd2d00d4fd2d00d4fd2d00d4fd2d00d4fd2d000000",
+  "8b0000d10612144617af2ee5516e70ba74ec8e3b9f76b102000085ff005305414fca6a6ef900",
+  "00000060e08227cbc6fb000000e0e0840a9e01a0e0c832f6000000e90c260226022602260226",
+  "0226022602260226022602260226021864000060",
+])
+
+expect open_saved(saved_new_hex).controller.minimum == 100
 
 // ## The wait after a pause
 
@@ -300,9 +316,9 @@ test "a wait keeps the elements off to its last step, whatever is done at the pa
 test "after a pause that low water ends, a waiting heater heats just until the minimum is met" {
   var heater = paused_with_delay(120)
   while heater.controller.is_paused() { heater.step(1_500) }
-  expect heater.controller.wait_steps_left == 720 and usable_liters(heater) < 100
+  expect heater.controller.wait_steps_left == 720 and usable_liters(heater) < 120
 
-  while usable_liters(heater) < 100 {
+  while usable_liters(heater) < 120 {
     expect heater.powered() is not none
     heater.step(0)
   }

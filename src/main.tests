@@ -53,7 +53,7 @@ test "a new tank is hot from top to bottom" {
   with_server(() => {
     expect ask("LAYERS") == "OK" + " 55.0".repeat(12)
     expect ask("STATUS")
-      == "OK day=1 time=00:00 element=none usable_l=288 minimum_l=100 stored_wh=10047"
+      == "OK day=1 time=00:00 element=none usable_l=288 minimum_l=120 stored_wh=10047"
         + " room_wh=3069 event=none event_left_s=0 ended=none vacation=off vacation_left_s=0"
         + " tripped=no alarms=none"
     expect ask("ENERGY") == "OK initial_j=36169200 heated_j=0 stored_j=36169200 used_j=0 lost_j=0"
@@ -286,7 +286,7 @@ test "the panel runs nothing for another user, or for one that the system can't 
   scenarios.run(main, settings: settings(0), other_programs: _ => intruder(), () => {
     Sockets.peer_credentials.answer_next(peer)
     expect scenarios.run_command("", program: "intruder").stdout == "ERR auth\n"
-    expect status("minimum_l") == "100"
+    expect status("minimum_l") == "120"
   })
 }
 
@@ -788,6 +788,7 @@ test "a booking preheats, pauses and reports what it delivered, and a watcher he
 
 test "a pause that low water cuts starts again once there's water to spare, even after a crash" {
   with_empty_house(() => {
+    press(["MINIMUM 100"])
     expect ask("BOOK 1 06:00 240") == "OK id=1"
     press(["ADVANCE 360", "TAP 260", "ADVANCE 65"])
     expect_status("element=lower usable_l=99 event=none ended=low_water")
