@@ -1056,6 +1056,81 @@ test "a wait follows a pause even if the tank needs no heat, and its end starts 
   })
 }
 
+test "a wait doesn't come back once the household has needed heat" {
+  with_empty_house(() => {
+    tell(["STAGGER 120", "PAUSE 60"])
+    press(["TAP 200", "ADVANCE 110"])
+    expect_status("element=none usable_l=265 ended=low_water")
+    expect ask("STAGGER") == "OK minutes=120 left_s=0"
+    press(["TAP 200", "ADVANCE 17"])
+    expect_status("usable_l=75")
+    expect ask("LAYERS").starts_with("OK 49.9 ")
+  })
+}
+
+test "a delay takes nothing from what a cut booking delivers" {
+  with_empty_house(() => {
+    tell(["STAGGER 120"])
+    expect ask("BOOK 1 06:00 240") == "OK id=1"
+    press(["ADVANCE 360", "TAP 260", "ADVANCE 240"])
+    expect_record(1, "state=done paused_s=10730 cuts=2 preheat_wh=3437 window_wh=4587")
+    expect_status("element=none usable_l=239 ended=completed")
+    expect ask("STAGGER") == "OK minutes=120 left_s=7200"
+  })
+}
+
+test "a minimum that isn't met ends a wait, and neither a lower one nor a crash brings it back" {
+  with_empty_house(() => {
+    tell(["STAGGER 120", "PAUSE 60"])
+    start_watching()
+    press(["TAP 100", "ADVANCE 60"])
+    expect_notice("ended=completed")
+    press(["MINIMUM 156"])
+    expect_status("element=none usable_l=156")
+    expect ask("STAGGER") == "OK minutes=120 left_s=7200"
+    press(["MINIMUM 157"])
+    expect_status("element=lower")
+    expect ask("STAGGER") == "OK minutes=120 left_s=0"
+    expect receive("watcher") == ""
+
+    press(["MINIMUM 120"])
+    power_loss()
+    start([])
+    press(["ADVANCE 10"])
+    expect_status("element=lower")
+    expect ask("STAGGER") == "OK minutes=120 left_s=0"
+  })
+}
+
+test "a pause that low water ends as a vacation rewarms leaves hot water for the homecoming" {
+  with_empty_house(() => {
+    tell(["STAGGER 120"])
+    press(["ADVANCE 800"])
+    tell(["VACATION 3"])
+    press(["ADVANCE 3900"])
+    tell(["PAUSE 1440"])
+    press(["ADVANCE 420"])
+    expect_status("usable_l=257 element=lower ended=low_water vacation=off")
+    expect ask("STAGGER") == "OK minutes=120 left_s=0"
+  })
+}
+
+test "a wait counts down while a vacation cools an empty tank, and ends as the rewarming starts" {
+  with_empty_house(() => {
+    tell(["STAGGER 120", "VACATION 4"])
+    press(["ADVANCE 5340", "MINIMUM 0"])
+    tell(["PAUSE 1"])
+    press(["ADVANCE 1", "MINIMUM 120"])
+    expect_status("element=none usable_l=0 vacation=cooling")
+    expect ask("STAGGER") == "OK minutes=120 left_s=7200"
+    press(["ADVANCE 58"])
+    expect ask("STAGGER") == "OK minutes=120 left_s=3720"
+    press(["ADVANCE 1"])
+    expect_status("element=upper vacation=rewarming")
+    expect ask("STAGGER") == "OK minutes=120 left_s=0"
+  })
+}
+
 test "STAGGER overrides no booking, and even a tripped heater accepts it" {
   with_empty_house(() => {
     expect ask("BOOK 1 00:10 60") == "OK id=1"
