@@ -116,9 +116,13 @@ fn Model.check_rules(edit self) {
 }
 
 fn Model.track_wait(edit self) {
-  event = @heater.controller.event
+  device = @heater.controller
+  event = device.event
+  is_short = device.readings.usable_ml() / 1_000 < device.minimum
+  needs_heat = (is_short or device.diagnosis.alarms.has(:lower_element))
+    and device.vacation.phase() is not :cooling
   if @was_paused and event is none { @wait_end = @now + @delay }
-  if event is not none { @wait_end = @now }
+  if event is not none or needs_heat { @wait_end = @now }
   @was_paused = event?.kind == :pause
 }
 

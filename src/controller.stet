@@ -228,15 +228,23 @@ pub spec fn carries_on(before: Controller, after: Controller, steps: Int) -> Boo
   }
 }
 
-// Whether the wait is what it should be after this many steps. An event leaves none, a pause that
-// has just ended leaves the whole delay, and otherwise it only counts down.
+// Whether the wait is what it should be after this many steps. An event or a need for heat leaves
+// none, a pause that has just ended leaves the whole delay, and otherwise it only counts down.
 pub spec fn waits_as_due(before: Controller, after: Controller, steps: Int) -> Bool {
-  if after.event is not none { return after.wait_steps_left == 0 }
+  if after.event is not none or is_heat_needed(after) { return after.wait_steps_left == 0 }
   if before.event?.kind == :pause {
     return after.wait_steps_left * 10 == before.delay_minutes * 60
   }
 
   after.wait_steps_left == max(before.wait_steps_left - steps, 0)
+}
+
+// As README.md has it. This is kept apart from `household_needs_heat`, which it checks.
+pub spec fn is_heat_needed(controller: Controller) -> Bool {
+  is_cooling = controller.vacation.steps_left * 10 > 6 * 3_600
+    and controller.vacation.quiet_steps * 10 >= 86_400
+  is_short = controller.readings.usable_ml() < controller.minimum * 1_000
+  (is_short or controller.diagnosis.alarms.has(:lower_element)) and not is_cooling
 }
 
 // Whether there's a wait, and neither rule 2 nor rule 8 in NOTES.md can call for heat.

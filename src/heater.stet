@@ -87,7 +87,8 @@ pub type Heater {
   // Besides time and requests, only an obstacle changes one.
   claim every method except [step, request] { carries_on(old @controller, @controller, 0) }
 
-  // **Waits.** Only a pause's end starts one, and only time or a new event shortens it.
+  // **Waits.** Only a pause's end starts one, and only time, a new event or a need for heat
+  // shortens it.
   claim every method except [step] { waits_as_due(old @controller, @controller, 0) }
   claim every method except [request] { @controller.delay_minutes == old @controller.delay_minutes }
 

@@ -45,6 +45,10 @@ pub fn check(heater: Heater) {
     expect shower_liters(heater) >= 117.0
   }
 
+  if heater.controller.wait_steps_left > 0 and heater.controller.vacation.phase() is not :cooling {
+    expect not is_short and not alarms.has(:lower_element)
+  }
+
   expect heater.tank.layers.all(heat => heat < 76 * 66_980)  // That's 86 degrees.
   expect heater.controller.diagnosis.alarms.all(fault => heater.faults.has(fault))
 }
