@@ -1,13 +1,5 @@
 # Notes
 
-## Open questions about the spec
-- **Should a wait end for good once the household needs heat?** The ticket for STAGGER has the heater
-  wait after every pause, even one that low water ended. That would break rules 2 and 8, so those win:
-  a waiting heater heats while we're home and either short of hot water or left with the upper element.
-  In all else the ticket stands. The wait goes on counting down, and holds the heating back again once
-  the minimum is met or the element is repaired. So the tank may stay near the minimum, with short
-  spells of heat, and a booking that was cut may not get its 50 spare liters until the wait is over.
-
 ## Rules that must always hold
 1. A pause never goes on while we have less hot water than our minimum. It's declined, or it ends.
 2. While we're home and short of hot water, a working heater is heating, whatever callers asked for.
@@ -30,6 +22,7 @@
 14. A wait only ever follows a pause, and never outlasts the delay that was set when that pause ended.
 15. A heater whose delay has always been 0 behaves as if there were no STAGGER.
 16. A crash loses neither the delay nor a wait that's under way.
+17. There's never a wait while the household needs heat, and a wait that has ended never comes back.
 
 ## Other rules
 - Only the panel clears a trip or sets the minimum.
@@ -57,11 +50,10 @@
 - An obstacle that arises in a window's last step is no cut, since the pause has completed.
 - A booking gets no preheat in a vacation, and no pause once the tank has cooled below the minimum.
   Its record then has `paused_s=0`, though the heater may have taken no power.
-- A pause that an obstacle ends starts a wait too. No trip, alarm, RESET or REPAIR ends a wait by
-  itself, and nor does a request that's declined.
-- For a wait, we count as home unless there's a vacation and nobody has drawn water for a day. So a wait
-  can put off the rewarming of an empty house.
-- With a `lower_element` alarm, an upper element that starts in a wait goes on to 70 °C as usual.
+- A pause that an obstacle ends starts a wait too, unless the household needs heat. No trip, RESET,
+  REPAIR or alarm but `lower_element` ends a wait by itself, and nor does a request that's declined.
+- A wait can put off a vacation's rewarming, so long as the tank has its minimum.
+- A heater that an earlier build saved in a wait opens with none if the household needs heat.
 - A leak is reported once a liter is missing. A burned-out element is found within a minute of
   being switched on, so one that isn't needed goes unnoticed until it is. Shorter spells add up,
   though heat from the other element, or hours of rest, can cancel them.

@@ -110,8 +110,9 @@ it goes back to its ordinary heating. So a fleet's heaters needn't all come on t
 - A new event starts as usual, and ends the wait for good. A preheat's end starts no wait.
 - A wait isn't an event. The status has `event=none`, watchers aren't told of its end, and it adds
   nothing to `paused_s`.
-- **The showers come first.** A waiting heater still heats while the household is home, and either
-  usable water is below its minimum or there's a `lower_element` alarm. The wait goes on counting down.
+- **The showers come first.** A wait ends for good as soon as the household *needs heat*: usable water
+  is below its minimum or there's a `lower_element` alarm, and no vacation is `cooling`. That holds even
+  on a tripped heater. A pause that ends while it needs heat leaves no wait, and the delay stays set.
 
 ## The front panel
 `tmp/main panel COMMAND` stands for someone at the heater. It goes through a Unix socket (`--socket`,
@@ -180,11 +181,11 @@ These are about bookings.
   other. CANCEL closes an open booking, and never ends a caller's event or another booking's.
 
 These are about waits. All of the above holds during one too.
-- A wait starts exactly when a pause ends and no event takes its place, with the delay that's set then.
-  It counts down with the clock, and only a new event ends it sooner. The delay only changes when the
-  heater is asked to set it.
-- During one, no element is switched on unless the household is home, and either the sensors show less
-  than its minimum or there's an alarm for the lower element.
+- There's never a wait while the household needs heat, going by the sensors.
+- Otherwise a wait starts exactly when a pause ends and no event takes its place, with the delay that's
+  set then. It counts down with the clock, only a new event or a need for heat ends it sooner, and once
+  it has ended it never comes back. The delay only changes when the heater is asked to set it.
+- During one, no element is switched on.
 - Heating comes back. After any step with no wait or pause left, an element is on if any layer but the
   bottom one is below 50 °C, unless there's a trip, an alarm for the lower element or a vacation that's
   `cooling`.

@@ -37,10 +37,11 @@ pub type Controller {
   claim @event is none or @wait_steps_left == 0
 
 pub Controller is Bytes {
-  version = 2
+  version = 3
 
-  // Version 1 had a lower target for the upper element by itself, so its choice is made again.
-  fn upgrade(take old: ControllerV1) -> Controller {
+  // Version 2 could wait while the household needed heat, and version 1 had a lower target for the
+  // upper element by itself. So their decisions are made again.
+  fn upgrade(take old: ControllerV2) -> Controller {
     var controller = Controller {
       readings: old.readings,
       minimum: old.minimum,
@@ -50,10 +51,43 @@ pub Controller is Bytes {
       vacation: old.vacation,
       diagnosis: old.diagnosis,
       element: old.element,
+      delay_minutes: old.delay_minutes,
+      wait_steps_left: old.wait_steps_left,
     }
 
     controller.decide()
     controller
+  }
+}
+
+type ControllerV2 {
+  readings: Readings,
+  minimum: Minimum = 100,
+  event: Event? = none,
+  events_started: Size = 0,
+  last_ending: Ending? = none,
+  vacation: Vacation = Vacation(),
+  diagnosis: Diagnosis = Diagnosis(),
+  element: Element? = none,
+  delay_minutes: DelayMinutes = 0,
+  wait_steps_left: Size = 0,
+}
+  claim @event is none or @wait_steps_left == 0
+
+pub ControllerV2 is Bytes {
+  version = 2
+
+  fn upgrade(take old: ControllerV1) -> ControllerV2 {
+    ControllerV2 {
+      readings: old.readings,
+      minimum: old.minimum,
+      event: old.event,
+      events_started: old.events_started,
+      last_ending: old.last_ending,
+      vacation: old.vacation,
+      diagnosis: old.diagnosis,
+      element: old.element,
+    }
   }
 }
 
@@ -154,6 +188,8 @@ fn Controller.decide(edit self) {
     @end_event(:stopped(obstacle))
   }
 
+  if @wait_steps_left > 0 and @household_needs_heat() { @wait_steps_left = 0 }
+
   @element = if @target() is some(target) {
     thermostat.choose(target, @readings, @element, @diagnosis.alarms)
   } else {
@@ -174,7 +210,7 @@ fn Controller.obstacle_to(self, kind: EventKind) -> Obstacle? {
 // The temperature to heat to, or none to let the tank cool.
 fn Controller.target(self) -> Temperature? {
   if @readings.is_tripped or @vacation.phase() is :cooling { return none }
-  if @wait_steps_left > 0 and not @household_needs_heat() { return none }
+  if @wait_steps_left > 0 { return none }
   if @diagnosis.alarms.has(:lower_element) { return thermostat.upper_alone_target }
   event = @event else return thermostat.normal_target
   match event.kind {
@@ -185,9 +221,10 @@ fn Controller.target(self) -> Temperature? {
 
 fn Controller.is_short_of_water(self) -> Bool { @readings.usable_ml() < @minimum * 1_000 }
 
-// The showers come before a wait (rules 2 and 8 in NOTES.md).
+// The showers come before a wait, whether the household is home or due back.
 fn Controller.household_needs_heat(self) -> Bool {
-  not @vacation.is_house_empty() and (@is_short_of_water() or @diagnosis.alarms.has(:lower_element))
+  @vacation.phase() is not :cooling
+    and (@is_short_of_water() or @diagnosis.alarms.has(:lower_element))
 }
 
 fn Controller.end_event(edit self, ending: Ending) {
@@ -245,12 +282,4 @@ pub spec fn is_heat_needed(controller: Controller) -> Bool {
     and controller.vacation.quiet_steps * 10 >= 86_400
   is_short = controller.readings.usable_ml() < controller.minimum * 1_000
   (is_short or controller.diagnosis.alarms.has(:lower_element)) and not is_cooling
-}
-
-// Whether there's a wait, and neither rule 2 nor rule 8 in NOTES.md can call for heat.
-pub spec fn is_held_back(controller: Controller) -> Bool {
-  is_away = controller.vacation.steps_left > 0 and controller.vacation.quiet_steps * 10 >= 86_400
-  has_enough = controller.readings.usable_ml() >= controller.minimum * 1_000
-  controller.wait_steps_left > 0
-    and (is_away or (has_enough and not controller.diagnosis.alarms.has(:lower_element)))
 }

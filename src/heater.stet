@@ -3,7 +3,7 @@ part detection, heater_lemmas
 
 import bytes { Bytes }
 import ./controller {
-  Controller, Minimum, carries_on, is_held_back, is_obstructed, stands_in_the_way, waits_as_due,
+  Controller, Minimum, carries_on, is_heat_needed, is_obstructed, stands_in_the_way, waits_as_due,
 }
 import ./diagnosis
 import ./faults { Fault, burnout_of }
@@ -92,8 +92,9 @@ pub type Heater {
   claim every method except [step] { waits_as_due(old @controller, @controller, 0) }
   claim every method except [request] { @controller.delay_minutes == old @controller.delay_minutes }
 
-  // The utility gets no early peak, unless the showers need the heat.
-  claim if is_held_back(@controller) { @controller.element is none }
+  // The household never waits for heat that it needs, and the utility gets no early peak.
+  claim if is_heat_needed(@controller) { @controller.wait_steps_left == 0 }
+  claim if @controller.wait_steps_left > 0 { @controller.element is none }
 
   // **Showers.** A household that drew water in the last day, and is short of it, has an element
   // switched on, unless the heater has tripped or has found its lower element burned out.

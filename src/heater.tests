@@ -313,30 +313,29 @@ test "a wait keeps the elements off to its last step, whatever is done at the pa
   expect heater.tank.heated == 0 and heater.powered() == :lower
 }
 
-test "after a pause that low water ends, a waiting heater heats just until the minimum is met" {
-  var heater = paused_with_delay(120)
-  while heater.controller.is_paused() { heater.step(1_500) }
-  expect heater.controller.wait_steps_left == 720 and usable_liters(heater) < 120
-
-  while usable_liters(heater) < 120 {
-    expect heater.powered() is not none
-    heater.step(0)
+test "after a pause that low water ends, the heater heats just as one with no delay does" {
+  var heater = paused_with_delay(120), plain = paused_with_delay(0)
+  for step in 0..4 * tank.steps_per_hour {
+    demand = if step < 25 * 6 { 1_500 } else { 0 }
+    heater.step(demand)
+    plain.step(demand)
+    expect heater.controller.wait_steps_left == 0 and heater.tank == plain.tank
   }
 
-  expect heater.controller.wait_steps_left > 0 and heater.powered() == none
+  expect heater.controller.last_ending == :stopped(:low_water)
 }
 
-test "a shower or a higher minimum that leaves the household short starts the heating in a wait" {
+test "a shower or a higher minimum that leaves the household short ends a wait" {
   var heater = paused_with_delay(120)
   shower(edit heater, 10)
   _ = heater.request(:resume)
   expect heater.powered() == none
 
   if each(true, false) { shower(edit heater, 12) } else { heater.set_minimum(200) }
-  expect heater.controller.wait_steps_left > 0 and heater.powered() is not none
+  expect heater.controller.wait_steps_left == 0 and heater.powered() is not none
 }
 
-test "a lower element that's found burned out in a wait leaves the upper one heating to 70 degrees" {
+test "a lower element that's found burned out as a wait ends leaves the upper one heating to 70 degrees" {
   var heater = paused_with_delay(120)
   heater.damage(:lower_element)
   shower(edit heater, 10)
@@ -344,9 +343,27 @@ test "a lower element that's found burned out in a wait leaves the upper one hea
   rest(edit heater, 1)
   heater.set_minimum(0)
   while heater.controller.readings.at(:upper) < 700 {
-    expect heater.controller.wait_steps_left > 0 and heater.powered() == :upper
+    expect heater.controller.wait_steps_left == 0 and heater.powered() == :upper
     heater.step(0)
   }
+}
+
+test "a wait outlasts a trip, and ends once the tripped heater is short of water" {
+  var heater = Heater()
+  heater.damage(:stuck_relay)
+  while tank.temperature_of(heater.tank.hottest()) < 840 { heater.step(0) }
+  heater.repair()
+  heater.damage(:stuck_relay)
+  _ = heater.request(:stagger(120))
+  expect heater.request(:start(:pause, steps_in(60))) == :accepted
+  while not heater.is_tripped { heater.step(0) }
+
+  while usable_liters(heater) >= 120 {
+    expect heater.controller.wait_steps_left > 0
+    heater.step(15_000)
+  }
+
+  expect heater.is_tripped and heater.controller.wait_steps_left == 0
 }
 
 test "a pause that a leak ends starts a wait, which a declined request leaves alone" {
@@ -358,16 +375,54 @@ test "a pause that a leak ends starts a wait, which a declined request leaves al
   expect heater.controller.wait_steps_left == 120 and heater.powered() == none
 }
 
-test "a wait puts off rewarming an empty house, until a tap or HOME shows that someone is short" {
+test "a wait puts off rewarming only while the tank has its minimum" {
   var heater = paused_with_delay(120)
   shower(edit heater, 6)
   _ = heater.request(:vacation(2))
   rest(edit heater, 41 * 60)
   expect heater.request(:start(:pause, steps_in(60))) == :accepted
   rest(edit heater, 60)
-  heater.set_minimum(200)
   expect heater.controller.vacation.phase() == :rewarming and heater.powered() == none
 
+  heater.set_minimum(200)
+  expect heater.controller.wait_steps_left == 0 and heater.powered() == :upper
+}
+
+test "a wait in a cooling tank ends once a tap or HOME shows that someone is short" {
+  var heater = paused_with_delay(120)
+  _ = heater.request(:vacation(30))
+  rest(edit heater, 4 * 24 * 60)
+  heater.set_minimum(0)
+  expect heater.request(:start(:pause, steps_in(60))) == :accepted
+  heater.set_minimum(120)
+  expect heater.controller.wait_steps_left == 720
+
   if each(true, false) { heater.step(500) } else { _ = heater.request(:home) }
-  expect heater.controller.wait_steps_left > 0 and heater.powered() == :upper
+  expect heater.controller.wait_steps_left == 0 and heater.powered() == :upper
+}
+
+// These were saved in a wait, with a version 2 controller and no element on. The first has water to
+// spare. The second has none, and its vacation is rewarming.
+const saved_waiting_hex = concat([
+  "81cb1185a156e49801a001a48efe84c804e81e0f9188fb1a2d90acea0c91f40000aec40400e1",
+  "450c00b3f415003f2a1f00920c2600c8422a00f76d2c0078632d001ec22d005ce22d0024ec2d",
+  "00194a86008b0000d10612144617af2ee5516e70ba74ec8e3b9f76b10201187885ff00530541",
+  "4fca6a6ef90019068919ae4019068960e08227cbc6fb000619ca02e0c0b17a840a9e01a0e0c8",
+  "32f6000000e90c6d009200dc003a019401d8010102160220022302240225021864000060",
+])
+
+const saved_short_hex = concat([
+  "81cb1185a156e49801a001a48efe84c804e81e0f9188fb00ea0c40601b00b8931e00be931e00",
+  "c4931e00c8931e009c941e00a4941e00a8941e00aa941e00ae941e00b2941e00b8941e001ac4",
+  "92f81ac06c3c8b0000d10612144617af2ee5516e70ba74ec8e3b9f76b10202187885ff005305",
+  "414fca6a6ef90019d5291955d319d52960e08227cbc6fb183c19c477192c02e0c1ac9dc0d4b3",
+  "840a9e01a0e0c832f6000000e90c6f018f018f018f018f018f018f018f018f018f018f018f01",
+  "1864000060",
+])
+
+test "a heater that was saved in a wait opens with it, unless the household needs heat" {
+  (waiting, short) = (open_saved(saved_waiting_hex), open_saved(saved_short_hex))
+  expect waiting.controller.wait_steps_left == 714 and waiting.powered() == none
+  expect short.controller.wait_steps_left == 0 and short.powered() == :upper
+  expect waiting.controller.delay_minutes == 120 and short.controller.delay_minutes == 120
 }

@@ -125,6 +125,7 @@ pub fn Schedule.follow(edit self, edit heater: Heater, now: Size) {
     or heater.controller.event?.booking is not none
 
   // It only ends a wait by starting an event, and leaves the delay alone.
+  claim identical(heater, old heater) or heater.controller.event is not none
   claim waits_as_due(old heater.controller, heater.controller, 0)
   claim heater.controller.delay_minutes == old heater.controller.delay_minutes
 

@@ -130,7 +130,7 @@ test "only the try at a window's start needs no spare water" {
   expect state.heater.controller.is_paused() == is_paused
 }
 
-test "with the family home, the longest delay holds the heat back after 56 windows unless it's short" {
+test "with the family home, the longest delay holds the heat back after 56 windows until it's short" {
   var state = State()
   state.heater.set_minimum(100)  // Then every pause lasts to its window's end.
   _ = state.request(:stagger(120))
@@ -140,11 +140,12 @@ test "with the family home, the longest delay holds the heat back after 56 windo
       _ = state.book(window)
       state.advance(window.end() - state.steps)
       for _ in 0..2 * steps_per_hour {
-        expect (state.heater.powered() is not none) == (usable_liters(state.heater) < 100)
+        if usable_liters(state.heater) < 100 { break }
+        expect state.heater.powered() is none
         state.advance(1)
       }
 
-      expect state.heater.powered() is not none
+      expect state.heater.powered() is not none and state.heater.controller.wait_steps_left == 0
     }
   }
 }

@@ -25,10 +25,8 @@ pub fn Vacation.new() -> Vacation { Vacation {} }
 pub fn Vacation.phase(self) -> Phase {
   if @steps_left == 0 { return :off }
   if @steps_left <= rewarming_steps { return :rewarming }
-  if @is_house_empty() { :cooling } else { :waiting }
+  if @quiet_steps >= steps_per_day { :cooling } else { :waiting }
 }
-
-pub fn Vacation.is_house_empty(self) -> Bool { @steps_left > 0 and @quiet_steps >= steps_per_day }
 
 pub fn Vacation.start(edit self, days: Days) { @steps_left = days * steps_per_day }
 
