@@ -652,6 +652,36 @@ fn expect_record(id: Int, fields: Str) {
   for field in fields.words() { expect shown.words().has(field) }
 }
 
+test "cancelled bookings don't erase one that was delivered, though 100 more deliveries do" {
+  with_empty_house(() => {
+    expect ask("BOOK 1 06:00 240") == "OK id=1"
+    press(["ADVANCE 600"])
+    sign_in("utility")
+    for id in 2..=102 {
+      expect send("utility", "BOOK 2 06:00 240") == "OK id={id}"
+      expect send("utility", "CANCEL {id}") == "OK"
+    }
+
+    power_loss()
+    start([])
+    expect ask("BOOKING 1")
+      .ends_with(" state=done paused_s=14400 cuts=0 preheat_wh=3437 window_wh=0")
+    expect ask("BOOKING 2") == "ERR arguments" and ask("CANCEL 3") == "DECLINED closed"
+    expect_record(3, "state=cancelled")
+
+    for round in 0..100 {
+      expect_record(1, "state=done")
+      minute = 601 + 2 * round
+      expect ask("BOOK 1 {minute / 60}:{(minute % 60).zero_pad(2)} 1") == "OK id={103 + round}"
+      press(["ADVANCE 2"])
+    }
+
+    expect ask("BOOKING 1") == "ERR arguments"
+    expect_record(3, "state=cancelled")
+    expect_record(103, "state=done")
+  })
+}
+
 test "a booking replaces a caller's event with its pause, and hands over to a window that touches" {
   with_empty_house(() => {
     expect ask("{each("PAUSE", "PREHEAT")} 600") == "OK"
