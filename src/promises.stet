@@ -83,3 +83,18 @@ pub spec fn all_count_a_step(was: Schedule, now: Schedule, event: Event?, joules
       or now.closed.any(later => counts_a_step(entry, later, event, joules))
   }
 }
+
+pub spec fn is_empty(entry: Booking) -> Bool {
+  entry.stage is :cancelled
+    and (entry.paused_steps, entry.cuts, entry.preheat_joules, entry.window_joules) == (0, 0, 0, 0)
+}
+
+// Whether the record at this position was the oldest of 100 of its kind, and another has closed.
+pub spec fn is_pushed_out(at: Int, was: [Booking], now: [Booking]) -> Bool {
+  newest = now.last() else return false
+  0 <= at < was.size
+    and is_empty(was[at]) == is_empty(newest)
+    and was.all(entry => entry.id != newest.id)
+    and was.count(entry => is_empty(entry) == is_empty(newest)) == 100
+    and every earlier in 0..at { is_empty(was[earlier]) != is_empty(newest) }
+}

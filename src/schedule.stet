@@ -42,10 +42,12 @@ pub type Schedule {
   claim every entry in @open { @closed.all(other => other.id != entry.id) }
   claim every method { @last_id >= old @last_id }
 
-  // **Records.** A closed one never changes, and only the oldest of 100 is dropped.
+  // **Records.** A closed one never changes, and is only dropped as the oldest of 100 of its kind,
+  // when one more of that kind closes. So an empty one never pushes out one that isn't.
   claim every method {
     every at, entry in old @closed {
-      @closed.has(entry) or (at == 0 and old @closed.size == 100 and @find(entry.id) is none)
+      @closed.has(entry)
+        or (promises.is_pushed_out(at, old @closed, @closed) and @find(entry.id) is none)
     }
   }
 
