@@ -23,6 +23,7 @@
 15. A heater whose delay has always been 0 behaves as if there were no STAGGER.
 16. A crash loses neither the delay nor a wait that's under way.
 17. There's never a wait while the household needs heat, and a wait that has ended never comes back.
+18. An empty record never pushes out one that isn't empty.
 
 ## Other rules
 - Only the panel clears a trip or sets the minimum.

@@ -91,8 +91,7 @@ obstacle stands.
   *cut*, which is an obstacle ending its pause.
 
 A booking is *open* until its window ends, or it's cancelled, or it's overridden by a PAUSE, PREHEAT or
-RESUME that's accepted during its window. The heater keeps the open bookings and the 100 that closed
-last, and any other id is `ERR arguments`. A record looks like this:
+RESUME that's accepted during its window. A record looks like this:
 
     OK id=1 day=1 time=06:00 minutes=240 state=done paused_s=14400 cuts=0 preheat_wh=3437 window_wh=0
 
@@ -102,6 +101,10 @@ last, and any other id is `ERR arguments`. A record looks like this:
 | `paused_s`, `cuts` | How long its own pauses have run, and how many were cut |
 | `preheat_wh` | The rise in `heated_j` during its own preheat, rounded down to watt-hours |
 | `window_wh` | The same while it was `active`, paused or not |
+
+A record is *empty* if it's `cancelled`, and `paused_s`, `cuts`, `preheat_wh` and `window_wh` are all 0.
+The heater keeps the open bookings, the 100 empty records that closed last and, apart from those, the
+100 others that closed last. Any other id is `ERR arguments`.
 
 ## The wait after a pause
 However a pause ends, whether a caller's or a booking's, the heater then *waits* for its delay before
@@ -174,7 +177,7 @@ These are about bookings.
   after a cut and the count in `cuts` aren't fully proved.
 - A record counts exactly the seconds of its own pauses, the heat of its own preheat, and the heat while
   it was `active`. No remote command adds to those. A closed record never changes, and is only dropped
-  as the oldest of 100.
+  as the oldest of 100 of its kind, empty or not, when another of that kind closes.
 - A window is booked exactly when it's in range and free, and fewer than 20 are open. Open windows
   never overlap, and no id is given twice. Which refusal a caller gets is only tested.
 - An accepted PAUSE, PREHEAT or RESUME overrides the booking whose window it's in, and closes no

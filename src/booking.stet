@@ -38,6 +38,16 @@ pub data Booking {
   window_joules: Int = 0,
 }
 
+// Whether it was cancelled with nothing to settle. A step's heat is none or over 12 watt-hours, so
+// no joules hide behind a reported 0.
+pub fn Booking.is_empty(self) -> Bool {
+  @stage is :cancelled
+    and @paused_steps == 0
+    and @cuts == 0
+    and @preheat_joules == 0
+    and @window_joules == 0
+}
+
 fn Booking.owns(self, event: Event?, kind: EventKind) -> Bool {
   event?.booking == @id and event?.kind == kind
 }

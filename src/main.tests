@@ -611,7 +611,7 @@ test "bookings are checked, listed by their windows and cancelled, and no id is 
   })
 }
 
-test "the heater keeps 100 closed bookings, and takes 20 open ones" {
+test "the heater keeps 100 empty records, and takes 20 open ones" {
   with_empty_house(() => {
     sign_in("utility")
     for id in 1..=101 {

@@ -9,7 +9,7 @@ import ./tank { steps_per_day }
 
 const max_steps_ahead = 7 * steps_per_day
 const max_open = 20
-const max_closed = 100
+const max_closed = 100  // of the empty records, and as many again of the others
 
 // Why a booking can't be made or cancelled.
 pub type Refusal =
@@ -24,7 +24,9 @@ pub type Schedule {
   pub readonly closed: List<Booking> = [],  // in the order that they closed
   pub readonly last_id: BookingId = 0,
 }
-  claim @open.size <= 20 and @closed.size <= 100
+  claim @open.size <= 20 and @closed.size <= 200
+  claim @closed.count(entry => promises.is_empty(entry)) <= 100
+  claim @closed.count(entry => not promises.is_empty(entry)) <= 100
   claim every entry in @open { entry.stage is :waiting | :active and entry.id <= @last_id }
   claim every entry in @closed {
     entry.stage is not :waiting | :active and entry.id <= @last_id
@@ -151,6 +153,12 @@ pub fn Schedule.follow(edit self, edit heater: Heater, now: Size) {
 fn Schedule.close(edit self, at: Size, stage: Stage) {
   require at < @open.size, stage is :done | :cancelled | :overridden
 
-  @closed.push(Booking { ..@open.remove(at), stage })
-  if @closed.size > max_closed { _ = @closed.remove(0) }
+  record = Booking { ..@open.remove(at), stage }
+  is_empty = record.is_empty()
+  if @closed.count(entry => entry.is_empty() == is_empty) >= max_closed
+      and @closed.find_where(entry => entry.is_empty() == is_empty) is some(oldest) {
+    _ = @closed.remove(oldest)
+  }
+
+  @closed.push(record)
 }

@@ -89,14 +89,18 @@ def the_fullest_schedule_is_carried_out():
         assert caller.ask("BOOKINGS") == "OK open=" + ",".join(ids)
         assert panel("ADVANCE 10080")["alarms"] == "none"
     panel("AWAY")
+    today = int(panel("STATUS")["day"])
+    for id in range(121, 222):
+        assert caller.ask(f"BOOK {today + 2} 06:00 60") == f"OK id={id}"
+        assert caller.ask(f"CANCEL {id}") == "OK"
 
-    assert caller.ask("BOOKING 20") == "ERR arguments"
+    assert caller.ask("BOOKING 20") == "ERR arguments" == caller.ask("BOOKING 121")
     records = {id: fields(caller.ask(f"BOOKING {id}")) for id in range(21, 121)}
     for record in records.values():
         # An element gives 1.25 watt-hours a second, and only while there's no pause.
         unpaused_s = int(record["minutes"]) * 60 - int(record["paused_s"])
         assert record["state"] == "done" and int(record["window_wh"]) <= unpaused_s * 1.25, record
-    return records
+    return records | {id: fields(caller.ask(f"BOOKING {id}")) for id in range(122, 222)}
 
 
 def the_records_are_still_there(records):
