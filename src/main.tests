@@ -1202,3 +1202,29 @@ test "whatever fails, a delay that was accepted is kept, and so is the wait that
     expect ask("STAGGER") == before or ask("STAGGER") == after
   })
 }
+
+// ## After a freeze
+
+// Like `send`, but it waits for a server that's frozen.
+fn send_patiently(connection: Str, line: Str) -> Text {
+  write_bytes(connection, "{line}\n", 10m).bytes().utf8_lossy().trim_end()
+}
+
+fn number_in(reply: Str, name: Str) -> Int {
+  values = reply.words().filter_map(word => word.strip_prefix("{name}=")?.to_int())
+  values.first() else panic("no {name} in: {reply}")
+}
+
+test "a pause that's sent to a frozen server starts after the time that was missed" {
+  sim.set_max_delay(0ms)
+  (speed, freeze, line, least_left_s, time) =
+    each((1, 80s, "PAUSE 1", 40, "00:01"), (60, 5s, "PAUSE 3", 90, "00:05"))
+  with_server_at(speed, () => {
+    sign_in("utility")
+    scenarios.main_host().pause(freeze)
+    expect simulate(only: [], () => send_patiently("utility", line)) == "OK"
+    wait(200ms)
+    expect_status("time={time} event=pause")
+    expect number_in(ask("STATUS"), "event_left_s") >= least_left_s
+  })
+}

@@ -2,6 +2,7 @@
 """Runs the built server, for what a simulation can't show: real sockets, a real kill, many callers
 and the largest commands. PROGRAM is the program's path, and PORT is a free port."""
 import os
+import signal
 import socket
 import subprocess
 import time
@@ -141,6 +142,25 @@ def the_trip_is_still_there_until_the_button_is_pressed():
     assert panel("RESET")["tripped"] == "no"
 
 
+def a_pause_starts_after_a_freeze(server):
+    """The server runs at speed 60."""
+    caller = Caller()
+    panel("MINIMUM 0")
+    assert caller.ask("VACATION 1") == "OK"
+    server.send_signal(signal.SIGSTOP)
+    time.sleep(5)
+    caller.send("PAUSE 60")
+    thawed = time.monotonic()
+    server.send_signal(signal.SIGCONT)
+    assert caller.receive() == "OK"
+    time.sleep(0.2)
+
+    status = fields(caller.ask("STATUS"))
+    most_s = (time.monotonic() - thawed + 1) * 60 + 10
+    assert status["event"] == "pause" and 3600 - int(status["event_left_s"]) <= most_s, status
+    assert 86400 - int(status["vacation_left_s"]) >= 5 * 60 - 10, status
+
+
 server = start(speed=0)
 try:
     many_callers_are_answered_and_told()
@@ -161,5 +181,8 @@ try:
     the_trip_is_still_there_until_the_button_is_pressed()
     server.terminate()
     assert server.wait(timeout=10) == 0
+
+    server = start(speed=60)
+    a_pause_starts_after_a_freeze(server)
 finally:
     server.kill()
