@@ -17,5 +17,8 @@ limits src/main.stet
   // Nor can they get a new heater, which would have no alarms and the first minimum.
   only src/state may use src/heater.Heater.new, src/state.State.new
 
+  // Every change goes through the clock, so that none comes before time that was missed.
+  only src/pace may use saved_state.Database.change
+
   // No change is let off the proof that bookings keep to their times.
   nobody may use saved_state.Tx.skip_proof

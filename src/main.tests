@@ -1228,3 +1228,83 @@ test "a pause that's sent to a frozen server starts after the time that was miss
     expect number_in(ask("STATUS"), "event_left_s") >= least_left_s
   })
 }
+
+type Stall = freeze | hung_save
+type StallSeconds = Int where 1 <= it <= 80
+type RunningSpeed = Int where 1 <= it <= 3_600
+
+// Sends a command while the server is stalled for this long, and returns its reply.
+fn while_stalled(how: Stall, time: Duration, command: fn() -> Text) -> Text {
+  match how {
+    :freeze => scenarios.main_host().pause(time)
+    :hung_save => {
+      set_disk_fault(:slow(time))
+      _ = write_bytes("other", "BOOK 5 00:00 1\n", 1ms)
+    }
+  }
+
+  (reply, _) = simulate(only: [], () => tasks.all(command, () => {
+    wait(time)
+    set_disk_fault(:ok, optional: true)
+  }))
+
+  reply
+}
+
+// In seconds since midnight on the first day, rounded down to a minute.
+fn clock_in(reply: Str) -> Int {
+  times = reply.words().filter_map(word => word.strip_prefix("time=")?.replace(":", "").to_int())
+  digits = times.first() else panic("no time in: {reply}")
+  (number_in(reply, "day") - 1) * 86_400 + digits / 100 * 3_600 + digits % 100 * 60
+}
+
+test "whatever the speed and the stall, nothing that a caller starts is aged by the missed time" (
+  speed: RunningSpeed,
+  seconds: StallSeconds,
+  how: Stall,
+) {
+  set_time_limit(120s)
+  sim.set_max_delay(0ms)
+  (line, query, name, whole_s) = sim.one_of([
+    ("PAUSE 1440", "STATUS", "event_left_s", 86_400),
+    ("PREHEAT 1440", "STATUS", "event_left_s", 86_400),
+    ("VACATION 1", "STATUS", "vacation_left_s", 86_400),
+    ("RESUME", "STAGGER", "left_s", 7_200),
+    ("CANCEL 1", "STAGGER", "left_s", 7_200),
+  ])
+  stall_s = min(seconds, 36_000 / speed)  // The booked pause has to outlast it.
+  with_server_at(speed, () => {
+    press(["AWAY"])
+    tell(["STAGGER 120"])
+    expect ask("BOOK 1 02:00 1440") == "OK id=1"
+    press(["ADVANCE 120"])
+    sign_in("utility")
+    sign_in("other")
+    stall_end = checkpoint().at + stall_s * 1_000
+    reply =
+      while_stalled(how, Duration.from_seconds(stall_s), () => send_patiently("utility", line))
+    expect reply == "OK"
+    wait(1s)
+
+    age_s = whole_s - number_in(ask(query), name)
+    expect age_s <= (checkpoint().at - stall_end + 1_000) * speed / 1_000 + 10
+    expect clock_in(ask("STATUS")) > 7_200 + stall_s * speed - 60
+  })
+}
+
+test "whatever the speed and the stall, the panel acts after the missed time" (
+  speed: RunningSpeed,
+  seconds: StallSeconds,
+  how: Stall,
+) {
+  set_time_limit(120s)
+  sim.set_max_delay(0ms)
+  words =
+    sim.one_of(["MINIMUM 5", "RESET", "BREAK leak", "REPAIR", "TAP 5", "AWAY", "BACK", "ADVANCE 0"])
+  stall_s = min(seconds, 25)  // The panel command gives up after 30 seconds.
+  with_server_at(speed, () => {
+    sign_in("other")
+    reply = while_stalled(how, Duration.from_seconds(stall_s), () => at_panel(words))
+    expect clock_in(reply) > (stall_s - 1) * speed - 10 - 60
+  })
+}
