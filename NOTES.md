@@ -1,5 +1,11 @@
 # Notes
 
+## Open questions about the spec
+- **Is an event accepted when the heater decides, or when its `OK` goes out?** We take it to be the
+  first, since the decision has to be saved before the reply. So a command comes after any freeze or hung
+  save that's under way when it arrives. But if its own save hangs, or the server freezes before the
+  reply, that time counts against its event. To leave that out, the clock would have to lose it.
+
 ## Rules that must always hold
 1. A pause never goes on while we have less hot water than our minimum. It's declined, or it ends.
 2. While we're home and short of hot water, a working heater is heating, whatever callers asked for.
@@ -24,6 +30,7 @@
 16. A crash loses neither the delay nor a wait that's under way.
 17. There's never a wait while the household needs heat, and a wait that has ended never comes back.
 18. An empty record never pushes out one that isn't empty.
+19. Time that was missed before an event was accepted never counts against it.
 
 ## Other rules
 - Only the panel clears a trip or sets the minimum.
@@ -65,8 +72,8 @@
   isn't an event, and no other alarm changes the target.
 - A stuck relay powers the lower element whenever the upper one is off, so it goes unnoticed if the
   lower one has burned out. REPAIR doesn't clear a trip.
-- Simulated time stands still while the server is down or its saves fail. After a hung disk or a
-  frozen process, it catches up.
+- A command that only looks doesn't wait for the clock to catch up, so just after a freeze it may
+  show the time from before.
 - The panel command also prints `ERR auth` if it can't get through to see who's listening, as when
   the socket is closed to its user or takes no caller for ten seconds. If nobody is listening, it only
   logs that and exits with 1.

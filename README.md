@@ -26,6 +26,10 @@ Build it with `stet build`. Then, in bash:
 moves time. The heater is saved in `--data` (data/ by default). TOKENS is `name:token` pairs with
 commas between them. The connection isn't encrypted, so put a tunnel around it on a real network.
 
+Time stands still while the server is down or its saves fail. After a frozen process or a hung disk, it
+catches up. A command that changes anything, a caller's or the panel's, takes effect after the missed
+time, and is early by one real second plus one ten-second step at most.
+
 ## The protocol
 A request is one line, and so is its reply. The first line has to be `AUTH token`. Every length of
 time is in the heater's own, simulated time.
@@ -176,8 +180,9 @@ These are about bookings.
   preheat and cuts. That it remembers them rightly is only tested, so "once at most", the 15 minutes
   after a cut and the count in `cuts` aren't fully proved.
 - A record counts exactly the seconds of its own pauses, the heat of its own preheat, and the heat while
-  it was `active`. No remote command adds to those. A closed record never changes, and is only dropped
-  as the oldest of 100 of its kind, empty or not, when another of that kind closes.
+  it was `active`. No remote command adds to those, though the clock may catch up before one. A closed
+  record never changes, and is only dropped as the first of 100 of its kind, empty or not, when another
+  of that kind closes. That they're kept in the order that they closed is only tested.
 - A window is booked exactly when it's in range and free, and fewer than 20 are open. Open windows
   never overlap, and no id is given twice. Which refusal a caller gets is only tested.
 - An accepted PAUSE, PREHEAT or RESUME overrides the booking whose window it's in, and closes no
@@ -203,17 +208,17 @@ system gives.
 - A watcher is due a notice whenever an event has started or ended since its last one, or `vacation`,
   `tripped` or `alarms` is different. Sending the notice is only tested.
 
-The rest is only tested. That includes finding a fault from spells of under a minute, how much of
-the family's water comes out cold, how true the physics is to a real tank, when a vacation cools and
-rewarms it, the pace of the clock, parsing, the wording and figures of replies, and that trips,
-bookings, waits and accepted requests survive a crash. The proofs don't rule out a panic: overflow of
-the counters and balances is checked at run time.
+The rest is only tested. That includes finding a fault from spells of under a minute, how much of the
+family's water comes out cold, how true the physics is to a real tank, when a vacation cools and
+rewarms it, the pace of the clock and that commands come after the time it missed, parsing, the wording
+and figures of replies, and that trips, bookings, waits and accepted requests survive a crash. The
+proofs don't rule out a panic: overflow of the counters and balances is checked at run time.
 
 ## How it's built
 In src/, **tank** is the water, and **household** draws it. **controller** decides, from the
-**sensors** alone, with **thermostat**, **vacation** and **diagnosis**. **heater** wires them
-together, and has most of the claims. Its parts are **detection**, which proves how soon faults are
-found, and **heater_lemmas**. **schedule** keeps each **booking**, which asks the heater for events as
-a caller would, and **promises** has the words for their claims. **state** is what's saved, and
-**pace** moves its time. **remote** and **panel** handle connections, with **protocol** and
-**report**.
+**sensors** alone, with **thermostat**, **vacation** and **diagnosis**. **heater** wires them together,
+and has most of the claims. Its parts are **detection**, which proves how soon faults are found, and
+**heater_lemmas**. **schedule** keeps each **booking**, which asks the heater for events as a caller
+would, and **promises** has the words for their claims. **state** is what's saved, and **pace** moves
+its time and makes every change to it. **remote** and **panel** handle connections, with **protocol**
+and **report**.

@@ -48,18 +48,17 @@ fn serve(options: ServeOptions) -> u8 {
   with saved_state.Store = database.open_in(folder, saved_state.Options {}) {
     // The panel opens first, so that it's ready by the time that the server says it's listening.
     socket = net.listen_at(panel_path(options.socket))
-    _ = database.upkeep().run(
-      () => tasks.all(
-        () => serve_callers(options.listen, tokens, options.speed),
-        () => serve_panel(socket),
+    with pace.Ticker = pace.Pace(options.speed) {
+      _ = database.upkeep().run(
+        () => tasks.all(() => serve_callers(options.listen, tokens), () => serve_panel(socket))
       )
-    )
+    }
   }
 
   0
 }
 
-fn serve_callers(address: net.Address, tokens: config.Tokens, speed: pace.Speed) {
+fn serve_callers(address: net.Address, tokens: config.Tokens) {
   has_listened = listener.serve(
     address.host,
     address.port,
@@ -67,7 +66,7 @@ fn serve_callers(address: net.Address, tokens: config.Tokens, speed: pace.Speed)
     port => Console.line("listening on {address.line_with_port(port)}"),
     connection => remote.handle_connection(edit connection, tokens),
     remote.send_goodbye,
-    background: () => pace.run(speed),
+    background: pace.run,
   )
   if not has_listened { tasks.quit(1) }
 }

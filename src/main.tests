@@ -1239,12 +1239,12 @@ fn while_stalled(how: Stall, time: Duration, command: fn() -> Text) -> Text {
     :freeze => scenarios.main_host().pause(time)
     :hung_save => {
       set_disk_fault(:slow(time))
-      _ = write_bytes("other", "BOOK 5 00:00 1\n", 1ms)
+      _ = write_bytes("other", "BOOK 5 00:00 1\n", 500ms)
     }
   }
 
   (reply, _) = simulate(only: [], () => tasks.all(command, () => {
-    wait(time)
+    wait(time - 600ms)  // The disk is sound again by the time that the hung save ends.
     set_disk_fault(:ok, optional: true)
   }))
 
@@ -1306,5 +1306,38 @@ test "whatever the speed and the stall, the panel acts after the missed time" (
     sign_in("other")
     reply = while_stalled(how, Duration.from_seconds(stall_s), () => at_panel(words))
     expect clock_in(reply) > (stall_s - 1) * speed - 10 - 60
+  })
+}
+
+test "callers that wait out a freeze together catch the clock up once, and can't book that time" {
+  sim.set_max_delay(0ms)
+  with_server_at(60, () => {
+    lines = ["PAUSE 60", "BOOK 1 00:29 5", "VACATION 1"]
+    for i in 0..3 { sign_in("caller-{i}") }
+    scenarios.main_host().pause(30s)
+    replies =
+      simulate(only: [], () => tasks.map_index(3, i => send_patiently("caller-{i}", lines[i])))
+    expect replies == ["OK", "ERR arguments", "OK"]
+    expect_status("time=00:30 event_left_s=3600 vacation_left_s=86400")
+  })
+}
+
+test "a command doesn't catch up on time when saves failed, or when the server was down" {
+  sim.set_max_delay(0ms)
+  with_server_at(60, () => {
+    wait(10s + 200ms)
+    if each(true, false) {
+      set_disk_fault(:full)
+      wait(20s)
+      expect ask("PAUSE 5") == "ERR try_later" and ask("CANCEL 1") == "ERR arguments"
+      set_disk_fault(:ok)
+    } else {
+      power_loss()
+      wait(20s)
+      start([])
+    }
+
+    tell(["PAUSE 5"])
+    expect status("time") == "00:10"
   })
 }

@@ -4,10 +4,10 @@ import net
 import sockets { Sockets }
 import unix
 import server/listener
-import server/rules
 import ./controller { Minimum }
 import ./faults { Fault }
 import ./household { TapLiters }
+import ./pace
 import ./protocol { BadLine, max_line_size, parse_number }
 import ./report
 import ./state { State, database }
@@ -70,7 +70,7 @@ fn respond(line: [u8]) -> Text {
   // Looking isn't a change, so it works even while nothing can be saved.
   if action is :status { return "OK {report.status(database.state())}" }
 
-  database.change(rules.no_caller(), (state, _) => run(edit state, action)) catch e {
+  pace.change(state => run(edit state, action)) catch e {
     Log.line("can't save an action at the panel: {e}")
     report.unsaved(e)
   }

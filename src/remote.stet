@@ -3,9 +3,9 @@ import net
 import server/auth_throttle
 import server/config
 import server/listener
-import server/rules
 import server/saved_state
 import ./heater { Heater }
+import ./pace
 import ./protocol { Change, max_line_size }
 import ./report
 import ./schedule { Schedule }
@@ -31,8 +31,8 @@ pub fn handle_connection(edit connection: listener.Connection, tokens: config.To
   claim never uses Heater.repair
   claim never uses Heater.damage
 
-  // No command adds to what a booking has delivered.
-  claim never uses Schedule.record_step
+  // No command adds to what a booking has delivered. Only the time that passed before it does.
+  claim never uses Schedule.record_step except [pace.Pace.catch_up]
 
   if not sign_in(edit connection, tokens) { return }
 
@@ -98,8 +98,9 @@ fn sign_in(edit connection: listener.Connection, tokens: config.Tokens) -> Bool 
 // Returns the reply, once the outcome is on disk.
 fn carry_out(change: Change) -> Text {
   claim if result.starts_with("OK") { saved_state.Database.change returned _ }
+  claim if result.starts_with("OK") { saved_state.Database.change never failed }
 
-  database.change(rules.no_caller(), (state, _) => apply(edit state, change)) catch e {
+  pace.change(state => apply(edit state, change)) catch e {
     Log.line("can't save a request: {e}")
     report.unsaved(e)
   }

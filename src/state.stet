@@ -15,6 +15,7 @@ pub type State {
   pub household: Household = Household(),
   pub readonly schedule: Schedule = Schedule(),
   pub readonly steps: Size = 0,  // since midnight on the first day
+  pub tick: Size = 0,            // how far it has kept up with real time, as pace.stet counts that
 }
 
 pub State is store.Tables
