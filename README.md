@@ -28,7 +28,8 @@ commas between them. The connection isn't encrypted, so put a tunnel around it o
 
 Time stands still while the server is down or its saves fail. After a frozen process or a hung disk, it
 catches up. A command that changes anything, a caller's or the panel's, takes effect after the missed
-time, and is early by one real second plus one ten-second step at most.
+time, and is early by one real second plus one ten-second step at most. But a stall during the command's
+own save counts as time that passed after it.
 
 ## The protocol
 A request is one line, and so is its reply. The first line has to be `AUTH token`. Every length of
