@@ -1272,7 +1272,10 @@ test "whatever the speed and the stall, nothing that a caller starts is aged by 
     ("RESUME", "STAGGER", "left_s", 7_200),
     ("CANCEL 1", "STAGGER", "left_s", 7_200),
   ])
-  stall_s = min(seconds, 36_000 / speed)  // The booked pause has to outlast it.
+
+  // The booked pause has to outlast the stall. A hang that meets the store's upkeep, which comes
+  // each minute, slows its syncs too, and may last four times as long.
+  stall_s = min(seconds, (if how is :freeze { 36_000 } else { 18_000 }) / speed)
   with_server_at(speed, () => {
     press(["AWAY"])
     tell(["STAGGER 120"])
