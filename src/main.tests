@@ -4,6 +4,7 @@ import sim
 import sockets { Credentials, Sockets }
 import tasks
 import unix
+import ./replies { clock_seconds, expect_fields, field, number }
 import server/scenarios {
   becomes_true, checkpoint, power_loss, send_sigterm, set_disk_fault, start, wait, write_bytes,
 }
@@ -11,6 +12,8 @@ import server/scenarios {
 with scenarios
 
 const token = "0123456789abcdef0123456789abcdef"
+
+// ## The server
 
 fn settings(speed: Int) -> List<Text> {
   ["TOKENS=utility:{token}", "serve", "--listen", "127.0.0.1:8090", "--speed", "{speed}"]
@@ -23,11 +26,24 @@ fn with_server_at(speed: Int, scenario: fn()) {
 // The heater's own time stands still here.
 fn with_server(scenario: fn()) { with_server_at(0, scenario) }
 
-// Sends a line on the named connection, which stays open. Returns the reply, which is empty if
-// there wasn't one.
-fn send(connection: Str, line: Str) -> Text {
-  write_bytes(connection, "{line}\n", 10s).bytes().utf8_lossy().trim_end()
+// The family is away too, so only TAP draws water.
+fn with_empty_house(scenario: fn()) {
+  with_server(() => {
+    press(["AWAY"])
+    scenario()
+  })
 }
+
+// ## Callers
+
+// Sends a line on the named connection, which stays open. Returns the reply, which is empty if
+// none came in time.
+fn send(connection: Str, line: Str, timeout: Duration = 10s) -> Text {
+  write_bytes(connection, "{line}\n", timeout).bytes().utf8_lossy().trim_end()
+}
+
+// Returns what the server has sent unasked.
+fn receive(connection: Str) -> Text { write_bytes(connection, "", 1s).bytes().utf8_lossy() }
 
 fn sign_in(connection: Str) { expect send(connection, "AUTH {token}") == "OK" }
 
@@ -39,15 +55,48 @@ fn ask(line: Str) -> Text {
   reply
 }
 
+// A caller sends each of these, and each is accepted.
+fn tell(lines: [Str]) {
+  for line in lines { expect ask(line) == "OK" }
+}
+
+// Returns one field of the heater's status.
+fn status(name: Str) -> Text { field(ask("STATUS"), name) }
+
+fn expect_status(fields: Str) { expect_fields(ask("STATUS"), fields) }
+
+fn expect_record(id: Int, fields: Str) { expect_fields(ask("BOOKING {id}"), fields) }
+
+// Sends WATCH on the connection that's named "watcher".
+fn start_watching() {
+  sign_in("watcher")
+  expect send("watcher", "WATCH").starts_with("OK ")
+}
+
+// The watcher has been sent just one notice, which is the status and has these fields.
+fn expect_notice(fields: Str) {
+  notice = receive("watcher")
+  expect notice == "NOTICE {ask("STATUS")[3..]}\n"
+  expect_fields(notice, fields)
+}
+
+// ## The panel
+
 // Runs the program's own `panel` command, beside the server.
 fn at_panel(words: Str) -> Text { scenarios.run_command("panel {words}").stdout.trim_end() }
 
-// Returns one field of the heater's status.
-fn status(name: Str) -> Text {
-  reply = ask("STATUS")
-  values = reply.words().filter_map(word => word.strip_prefix("{name}="))
-  values.first() else panic("no {name} in: {reply}")
+// Someone does each of these at the panel, and each is accepted.
+fn press(actions: [Str]) {
+  for words in actions { expect at_panel(words).starts_with("OK") }
 }
+
+// Leaves the heater tripped, but mended and cool, so that only the button stands in the way.
+fn overheat() {
+  press(["BREAK stuck_relay", "ADVANCE 180", "REPAIR", "TAP 600", "ADVANCE 60"])
+  expect status("tripped") == "yes"
+}
+
+// ## The tests
 
 test "a new tank is hot from top to bottom" {
   with_server(() => {
@@ -60,35 +109,29 @@ test "a new tank is hot from top to bottom" {
   })
 }
 
-fn joules(reply: Str, name: Str) -> Int {
-  values = reply.words().filter_map(word => word.strip_prefix("{name}_j=")?.to_int())
-  values.first() else panic("no {name} in: {reply}")
-}
-
 test "the energy that's reported adds up, and each figure is under its own name" {
   with_server(() => {
     press(["AWAY", "TAP 60"])
-    expect ask("PREHEAT 10") == "OK"
+    tell(["PREHEAT 10"])
     press(["ADVANCE 10"])
     reply = ask("ENERGY")
-    expect joules(reply, "heated") == 4_500 * 600
-    expect joules(reply, "used") / 100_000 == 75  // 60 liters warmed by 30 degrees is 7.5 MJ.
-    expect joules(reply, "initial") + joules(reply, "heated")
-      == joules(reply, "stored") + joules(reply, "used") + joules(reply, "lost")
+    expect number(reply, "heated_j") == 4_500 * 600
+    expect number(reply, "used_j") / 100_000 == 75  // 60 liters warmed by 30 degrees is 7.5 MJ.
+    expect number(reply, "initial_j") + number(reply, "heated_j")
+      == number(reply, "stored_j") + number(reply, "used_j") + number(reply, "lost_j")
   })
 }
 
 test "a preheat stores the room that the status offered, even in a tank at 66 degrees" {
-  with_server(() => {
-    press(["AWAY"])
-    expect ask("PREHEAT 60") == "OK"
+  with_empty_house(() => {
+    tell(["PREHEAT 60"])
     press(["ADVANCE 660"])
     expect status("room_wh") == "818"
 
-    heated = joules(ask("ENERGY"), "heated")
-    expect ask("PREHEAT 60") == "OK"
+    heated = number(ask("ENERGY"), "heated_j")
+    tell(["PREHEAT 60"])
     press(["ADVANCE 60"])
-    expect (joules(ask("ENERGY"), "heated") - heated) / 3_600 is 818..=1_000
+    expect (number(ask("ENERGY"), "heated_j") - heated) / 3_600 is 818..=1_000
   })
 }
 
@@ -115,8 +158,7 @@ test "a line that isn't a command closes the connection, and bad arguments don't
 test "a shutdown doesn't wait for an idle caller" {
   with_server(() => {
     sign_in("utility")
-    sign_in("watcher")
-    expect send("watcher", "WATCH").starts_with("OK")
+    start_watching()
     since = checkpoint()
     send_sigterm()
     expect since.exit_codes() == [0]
@@ -170,7 +212,7 @@ test "time catches up after a save that was only slow" {
 test "a pause that was accepted at dawn ends during the morning's showers" {
   with_server_at(3_600, () => {
     wait(5s)
-    expect ask("PAUSE 1440") == "OK"
+    tell(["PAUSE 1440"])
     expect status("event") == "pause"
     expect becomes_true(20s, () => status("ended") == "low_water")
     expect status("event") == "none"
@@ -241,8 +283,8 @@ test "whatever fails, each kind of request that was accepted outlasts a power cu
     ("PREHEAT 5", "event", "pause", "preheat"),
   )
   with_server(() => {
-    expect ask("PAUSE 60") == "OK"
-    if name.starts_with("vacation") { expect ask("VACATION 2") == "OK" }
+    tell(["PAUSE 60"])
+    if name.starts_with("vacation") { tell(["VACATION 2"]) }
     sign_in("utility")
     reply = simulate(() => send("utility", line))
     power_loss()
@@ -339,7 +381,7 @@ test "a remote caller can't use the panel's commands" {
 
 test "a pause that races with a long bath never outlives the minimum" {
   with_server(() => {
-    expect at_panel("TAP 300").starts_with("OK")
+    press(["TAP 300"])
     sign_in("utility")
     (reply, _) = simulate(
       only: [],
@@ -350,27 +392,18 @@ test "a pause that races with a long bath never outlives the minimum" {
   })
 }
 
-// Leaves the heater tripped, but mended and cool, so that only the button stands in the way.
-fn overheat() {
-  for words in ["BREAK stuck_relay", "ADVANCE 180", "REPAIR", "TAP 600", "ADVANCE 60"] {
-    expect at_panel(words).starts_with("OK")
-  }
-
-  expect status("tripped") == "yes"
-}
-
 test "no remote command, restart or power cut clears a trip, and the button does" {
   with_server(() => {
     overheat()
     expect ask("RESET") == "ERR unknown"
     expect ask("PAUSE 5") == "DECLINED tripped" and ask("PREHEAT 5") == "DECLINED tripped"
-    for line in ["RESUME", "VACATION 1", "HOME"] { expect ask(line) == "OK" }
+    tell(["RESUME", "VACATION 1", "HOME"])
 
     if each(true, false) { power_loss() } else { send_sigterm() }
     start([])
     expect status("tripped") == "yes" and status("element") == "none"
 
-    expect at_panel("RESET").starts_with("OK")
+    press(["RESET"])
     expect status("tripped") == "no" and status("element") == "upper"
   })
 }
@@ -395,18 +428,15 @@ test "whatever fails during a remote request, the heater stays tripped" {
 
 test "callers hear of faults only once the sensors have shown them" {
   with_server(() => {
-    for fault in ["leak", "upper_element"] { expect at_panel("BREAK {fault}").starts_with("OK") }
+    press(["BREAK leak", "BREAK upper_element"])
     expect status("alarms") == "none"
 
-    expect ask("PREHEAT 60") == "OK"
-    expect at_panel("ADVANCE 10").starts_with("OK")
+    tell(["PREHEAT 60"])
+    press(["ADVANCE 10"])
     expect status("alarms") == "upper_element,leak" and status("ended") == "fault"
     expect ask("PAUSE 5") == "DECLINED fault"
   })
 }
-
-// Returns what the server has sent unasked.
-fn receive(connection: Str) -> Text { write_bytes(connection, "", 1s).bytes().utf8_lossy() }
 
 test "a watching caller is told when its pause is ended, however long it has been silent" {
   with_server(() => {
@@ -417,37 +447,20 @@ test "a watching caller is told when its pause is ended, however long it has bee
       and notice.starts_with("NOTICE ")
       and notice.contains(" event=pause ")
 
-    expect at_panel("ADVANCE 5").starts_with("OK")
+    press(["ADVANCE 5"])
     wait(9m)
     expect receive("utility") == ""
 
-    for words in ["TAP 300", "ADVANCE 25"] { expect at_panel(words).starts_with("OK") }
+    press(["TAP 300", "ADVANCE 25"])
     ending = receive("utility")
     expect ending.contains(" ended=low_water ") and ending == "NOTICE {ask("STATUS")[3..]}\n"
   })
 }
 
-fn start_watching() {
-  sign_in("watcher")
-  expect send("watcher", "WATCH").starts_with("OK ")
-}
-
-// The watcher has been sent just one notice, which is the status and has this field.
-fn expect_notice(field: Str) {
-  notice = receive("watcher")
-  expect notice == "NOTICE {ask("STATUS")[3..]}\n"
-  expect notice.words().has(field)
-}
-
-fn press(actions: [Str]) {
-  for words in actions { expect at_panel(words).starts_with("OK") }
-}
-
 test "a watcher is told of each phase of a vacation" {
-  with_server(() => {
-    press(["AWAY"])
+  with_empty_house(() => {
     start_watching()
-    expect ask("VACATION 2") == "OK"
+    tell(["VACATION 2"])
     expect_notice("vacation=waiting")
     for (hours, phase) in [(24, "cooling"), (18, "rewarming"), (6, "off")] {
       press(["ADVANCE {hours * 60 - 1}"])
@@ -474,9 +487,9 @@ test "a watcher is told of an alarm, a trip, a repair and a reset, each by itsel
 
 test "a watcher is told when another caller's event replaces one, and when that runs out" {
   with_server(() => {
-    expect ask("PAUSE 60") == "OK"
+    tell(["PAUSE 60"])
     start_watching()
-    expect ask("PREHEAT 60") == "OK"
+    tell(["PREHEAT 60"])
     expect_notice("event=preheat")
     press(["ADVANCE 60"])
     expect_notice("ended=completed")
@@ -500,7 +513,7 @@ test "no remote command or power cut changes the minimum or clears an alarm" {
 test "a new heater keeps enough water that an overnight pause leaves the showers warm" {
   with_server(() => {
     press(["ADVANCE 2760"])
-    expect ask("PAUSE 720") == "OK"
+    tell(["PAUSE 720"])
     press(["ADVANCE 558"])
     expect ask("LAYERS").starts_with("OK 43.6 ")
     expect_status("time=07:18 element=upper usable_l=34 minimum_l=120 ended=low_water")
@@ -508,12 +521,6 @@ test "a new heater keeps enough water that an overnight pause leaves the showers
 }
 
 // ## With an element out
-
-// The status has each of these fields.
-fn expect_status(fields: Str) {
-  shown = ask("STATUS")
-  for field in fields.words() { expect shown.words().has(field) }
-}
 
 fn burn_out_lower() {
   press(["AWAY", "BREAK lower_element", "TAP 60", "ADVANCE 10"])
@@ -557,10 +564,10 @@ test "a vacation still cools a tank whose lower element is out" {
   with_server(() => {
     burn_out_lower()
     press(["ADVANCE 50"])
-    expect ask("VACATION 5") == "OK"
+    tell(["VACATION 5"])
     press(["ADVANCE 4320"])
     expect_status("element=none usable_l=86 vacation=cooling")
-    expect ask("HOME") == "OK"
+    tell(["HOME"])
     press(["ADVANCE 60"])
     expect_status("element=none usable_l=127")
   })
@@ -583,14 +590,6 @@ test "the lower element by itself still heats to 55 degrees" {
 }
 
 // ## Bookings
-
-// The family is away, so only TAP draws water.
-fn with_empty_house(scenario: fn()) {
-  with_server(() => {
-    press(["AWAY"])
-    scenario()
-  })
-}
 
 test "bookings are checked, listed by their windows and cancelled, and no id is reused" {
   with_empty_house(() => {
@@ -620,7 +619,7 @@ test "the heater keeps 100 empty records, and takes 20 open ones" {
     }
 
     expect ask("BOOKING 1") == "ERR arguments"
-    expect ask("BOOKING 2").words().has("state=cancelled")
+    expect_record(2, "state=cancelled")
     for hour in 1..=20 {
       expect ask("BOOK 3 {hour.zero_pad(2)}:00 30") == "OK id={101 + hour}"
     }
@@ -644,12 +643,6 @@ test "of callers that book the same time at once, just one gets it, and just one
     expect cancelled.sorted() == ["DECLINED closed", "DECLINED closed", "OK"]
     expect ask("BOOKINGS") == "OK open=none" and status("event") == "none"
   })
-}
-
-// The booking's record has each of these fields.
-fn expect_record(id: Int, fields: Str) {
-  shown = ask("BOOKING {id}")
-  for field in fields.words() { expect shown.words().has(field) }
 }
 
 test "cancelled bookings don't erase one that was delivered, though 100 more deliveries do" {
@@ -684,7 +677,7 @@ test "cancelled bookings don't erase one that was delivered, though 100 more del
 
 test "a booking replaces a caller's event with its pause, and hands over to a window that touches" {
   with_empty_house(() => {
-    expect ask("{each("PAUSE", "PREHEAT")} 600") == "OK"
+    tell(["{each("PAUSE", "PREHEAT")} 600"])
     expect ask("BOOK 1 00:10 20") == "OK id=1" and ask("BOOK 1 00:30 5") == "OK id=2"
     press(["ADVANCE 10"])
     expect_status("element=none event=pause event_left_s=1200")
@@ -700,9 +693,10 @@ test "a booking replaces a caller's event with its pause, and hands over to a wi
 test "a caller's event or RESUME overrides a booking in its window, but not before" {
   (line, event) = each(("PAUSE 90", "pause"), ("PREHEAT 90", "preheat"), ("RESUME", "none"))
   with_empty_house(() => {
-    expect ask("BOOK 1 00:10 60") == "OK id=1" and ask(line) == "OK"
+    expect ask("BOOK 1 00:10 60") == "OK id=1"
+    tell([line])
     press(["ADVANCE 15"])
-    expect ask(line) == "OK"
+    tell([line])
     press(["ADVANCE 60"])
     expect_status("event={event}")
     expect_record(1, "state=overridden paused_s=300 window_wh=0")
@@ -713,8 +707,9 @@ test "a vacation, HOME and a request that's declined override nothing" {
   with_empty_house(() => {
     expect ask("BOOK 1 00:10 60") == "OK id=1"
     press(["ADVANCE 15"])
-    expect ask("VACATION 2") == "OK" and ask("PREHEAT 5") == "DECLINED vacation"
-    expect ask("HOME") == "OK"
+    tell(["VACATION 2"])
+    expect ask("PREHEAT 5") == "DECLINED vacation"
+    tell(["HOME"])
     expect_status("event=pause event_left_s=3300")
     expect_record(1, "state=active")
   })
@@ -722,14 +717,14 @@ test "a vacation, HOME and a request that's declined override nothing" {
 
 test "CANCEL ends the booking's own event, and leaves any other" {
   with_empty_house(() => {
-    expect ask("PAUSE 5") == "OK"
+    tell(["PAUSE 5"])
     for id in 1..=3 { expect ask("BOOK 1 00:{id}0 10") == "OK id={id}" }
-    expect ask("CANCEL 1") == "OK"
+    tell(["CANCEL 1"])
     expect_status("event=pause event_left_s=300")
     press(["ADVANCE 21"])
-    expect ask("CANCEL 3") == "OK"
+    tell(["CANCEL 3"])
     expect_status("event=pause event_left_s=540")
-    expect ask("CANCEL 2") == "OK"
+    tell(["CANCEL 2"])
     expect_status("event=none ended=resumed")
     expect_record(2, "state=cancelled paused_s=60")
   })
@@ -737,7 +732,7 @@ test "CANCEL ends the booking's own event, and leaves any other" {
 
 test "a booking's preheat waits for a caller's event and an earlier booking, and runs only once" {
   with_empty_house(() => {
-    expect ask("PAUSE 300") == "OK"
+    tell(["PAUSE 300"])
     expect ask("BOOK 1 06:00 60") == "OK id=1" and ask("BOOK 1 07:30 60") == "OK id=2"
     press(["ADVANCE 270"])
     expect_status("event=pause event_left_s=1800")
@@ -745,17 +740,17 @@ test "a booking's preheat waits for a caller's event and an earlier booking, and
     expect_status("event=preheat event_left_s=3600")
 
     press(["ADVANCE 90"])
-    expect ask("RESUME") == "OK"
+    tell(["RESUME"])
     expect_record(1, "state=overridden paused_s=1800 cuts=0 preheat_wh=3437 window_wh=0")
     expect_status("event=preheat event_left_s=3600")
 
-    expect ask("RESUME") == "OK"
+    tell(["RESUME"])
     press(["ADVANCE 59"])
     expect_status("event=none")
     press(["ADVANCE 1"])
     expect_status("event=pause event_left_s=3600")
 
-    expect ask("CANCEL 2") == "OK"
+    tell(["CANCEL 2"])
     expect_status("event=none ended=resumed")
     expect_record(2, "state=cancelled paused_s=0")
   })
@@ -763,12 +758,13 @@ test "a booking's preheat waits for a caller's event and an earlier booking, and
 
 test "a booking's preheat waits for a vacation to end, and doesn't start again after another" {
   with_empty_house(() => {
-    expect ask("VACATION 2") == "OK" and ask("BOOK 1 02:00 60") == "OK id=1"
+    tell(["VACATION 2"])
+    expect ask("BOOK 1 02:00 60") == "OK id=1"
     press(["ADVANCE 60"])
     expect_status("event=none")
-    expect ask("HOME") == "OK"
+    tell(["HOME"])
     expect_status("event=preheat event_left_s=3600")
-    expect ask("VACATION 2") == "OK" and ask("HOME") == "OK"
+    tell(["VACATION 2", "HOME"])
     expect_status("event=none ended=vacation")
     press(["ADVANCE 60"])
     expect_status("usable_l=287 event=pause event_left_s=3600")
@@ -781,7 +777,7 @@ test "a preheat stays its own booking's when an earlier window is booked" {
     expect ask("BOOK 1 02:00 60") == "OK id=1" and ask("BOOK 1 01:00 30") == "OK id=2"
     press(["ADVANCE 10"])
     expect_status("event=preheat event_left_s=6600")
-    expect ask("CANCEL 1") == "OK"
+    tell(["CANCEL 1"])
     expect_status("event=preheat event_left_s=3000")
     press(["ADVANCE 4"])
     expect_record(1, "state=cancelled preheat_wh=750")
@@ -867,7 +863,7 @@ test "raising the minimum cuts a booked pause at once, and the next needs 50 lit
     expect_record(1, "state=active paused_s=600 cuts=1")
 
     press(["ADVANCE 15"])
-    liters = status("usable_l").to_int() else panic("usable_l isn't a number")
+    liters = number(ask("STATUS"), "usable_l")
     expect at_panel("MINIMUM {liters - 49}").contains(" event=none ")
     expect at_panel("MINIMUM {liters - 50}").contains(" event=pause ")
   })
@@ -903,8 +899,10 @@ test "whatever fails, a booking and its event change together, and what was acce
 
 test "a power cut forgets no id, no preheat that has run and no cut" {
   with_empty_house(() => {
-    expect ask("BOOK 1 01:00 60") == "OK id=1" and ask("RESUME") == "OK"
-    expect ask("BOOK 2 01:00 60") == "OK id=2" and ask("CANCEL 2") == "OK"
+    expect ask("BOOK 1 01:00 60") == "OK id=1"
+    tell(["RESUME"])
+    expect ask("BOOK 2 01:00 60") == "OK id=2"
+    tell(["CANCEL 2"])
     power_loss()
     start([])
     expect ask("BOOK 2 01:00 60") == "OK id=3"
@@ -931,11 +929,6 @@ test "a booking runs by the heater's own clock, and its record can be read while
 }
 
 // ## The wait after a pause
-
-// A caller sends each of these, and each is accepted.
-fn tell(lines: [Str]) {
-  for line in lines { expect ask(line) == "OK" }
-}
 
 // Starts an hour's pause with a delay of 20 minutes, and draws enough that the tank needs heat.
 fn pause_and_draw() {
@@ -1205,16 +1198,6 @@ test "whatever fails, a delay that was accepted is kept, and so is the wait that
 
 // ## After a freeze
 
-// Like `send`, but it waits for a server that's frozen.
-fn send_patiently(connection: Str, line: Str) -> Text {
-  write_bytes(connection, "{line}\n", 10m).bytes().utf8_lossy().trim_end()
-}
-
-fn number_in(reply: Str, name: Str) -> Int {
-  values = reply.words().filter_map(word => word.strip_prefix("{name}=")?.to_int())
-  values.first() else panic("no {name} in: {reply}")
-}
-
 test "a pause that's sent to a frozen server starts after the time that was missed" {
   sim.set_max_delay(0ms)
   (speed, freeze, line, least_left_s, time) =
@@ -1222,10 +1205,10 @@ test "a pause that's sent to a frozen server starts after the time that was miss
   with_server_at(speed, () => {
     sign_in("utility")
     scenarios.main_host().pause(freeze)
-    expect simulate(only: [], () => send_patiently("utility", line)) == "OK"
+    expect simulate(only: [], () => send("utility", line, timeout: 10m)) == "OK"
     wait(200ms)
     expect_status("time={time} event=pause")
-    expect number_in(ask("STATUS"), "event_left_s") >= least_left_s
+    expect number(ask("STATUS"), "event_left_s") >= least_left_s
   })
 }
 
@@ -1249,13 +1232,6 @@ fn while_stalled(how: Stall, time: Duration, command: fn() -> Text) -> Text {
   }))
 
   reply
-}
-
-// In seconds since midnight on the first day, rounded down to a minute.
-fn clock_in(reply: Str) -> Int {
-  times = reply.words().filter_map(word => word.strip_prefix("time=")?.replace(":", "").to_int())
-  digits = times.first() else panic("no time in: {reply}")
-  (number_in(reply, "day") - 1) * 86_400 + digits / 100 * 3_600 + digits % 100 * 60
 }
 
 test "whatever the speed and the stall, nothing that a caller starts is aged by the missed time" (
@@ -1285,13 +1261,13 @@ test "whatever the speed and the stall, nothing that a caller starts is aged by 
     sign_in("other")
     stall_end = checkpoint().at + stall_s * 1_000
     reply =
-      while_stalled(how, Duration.from_seconds(stall_s), () => send_patiently("utility", line))
+      while_stalled(how, Duration.from_seconds(stall_s), () => send("utility", line, timeout: 10m))
     expect reply == "OK"
     wait(1s)
 
-    age_s = whole_s - number_in(ask(query), name)
+    age_s = whole_s - number(ask(query), name)
     expect age_s <= (checkpoint().at - stall_end + 1_000) * speed / 1_000 + 10
-    expect clock_in(ask("STATUS")) > 7_200 + stall_s * speed - 60
+    expect clock_seconds(ask("STATUS")) > 7_200 + stall_s * speed - 60
   })
 }
 
@@ -1308,7 +1284,7 @@ test "whatever the speed and the stall, the panel acts after the missed time" (
   with_server_at(speed, () => {
     sign_in("other")
     reply = while_stalled(how, Duration.from_seconds(stall_s), () => at_panel(words))
-    expect clock_in(reply) > (stall_s - 1) * speed - 10 - 60
+    expect clock_seconds(reply) > (stall_s - 1) * speed - 10 - 60
   })
 }
 
@@ -1319,7 +1295,7 @@ test "callers that wait out a freeze together catch the clock up once, and can't
     for i in 0..3 { sign_in("caller-{i}") }
     scenarios.main_host().pause(30s)
     replies =
-      simulate(only: [], () => tasks.map_index(3, i => send_patiently("caller-{i}", lines[i])))
+      simulate(only: [], () => tasks.map_index(3, i => send("caller-{i}", lines[i], timeout: 10m)))
     expect replies == ["OK", "ERR arguments", "OK"]
     expect_status("time=00:30 event_left_s=3600 vacation_left_s=86400")
   })

@@ -3,6 +3,7 @@
 import ./controller { Minimum }
 import ./faults { Fault }
 import ./heater { Demand, Heater }
+import ./replies { number }
 import ./report
 import ./requests { Request, steps_in }
 import ./state { State }
@@ -123,8 +124,7 @@ test "running hotter never trips the heater, or gets another part blamed" (
 fn offered_wh(heater: Heater) -> Int {
   var state = State()
   state.heater = heater
-  figures = report.status(state).words().filter_map(word => word.strip_prefix("room_wh=")?.to_int())
-  figures.first() else panic("the status has no room_wh")
+  number(report.status(state), "room_wh")
 }
 
 // Generated lives seldom leave the tank nearly full, so half of these end with an earlier preheat.
