@@ -4,99 +4,17 @@ import sim
 import sockets { Credentials, Sockets }
 import tasks
 import unix
-import ./replies { clock_seconds, expect_fields, field, number }
 import server/scenarios {
-  becomes_true, checkpoint, power_loss, send_sigterm, set_disk_fault, start, wait, write_bytes,
+  becomes_true, checkpoint, send_sigterm, set_disk_fault, wait, write_bytes,
+}
+import ./replies { clock_seconds, number }
+import ./scenes/helpers {
+  ask, at_panel, expect_notice, expect_record, expect_status, overheat, pause_and_draw, press,
+  receive, send, settings, sign_in, start_watching, status, tell, token, with_empty_house,
+  with_server, with_server_at,
 }
 
 with scenarios
-
-const token = "0123456789abcdef0123456789abcdef"
-
-// ## The server
-
-fn settings(speed: Int) -> List<Text> {
-  ["TOKENS=utility:{token}", "serve", "--listen", "127.0.0.1:8090", "--speed", "{speed}"]
-}
-
-fn with_server_at(speed: Int, scenario: fn()) {
-  scenarios.run(main, settings: settings(speed), scenario)
-}
-
-// The heater's own time stands still here.
-fn with_server(scenario: fn()) { with_server_at(0, scenario) }
-
-// The family is away too, so only TAP draws water.
-fn with_empty_house(scenario: fn()) {
-  with_server(() => {
-    press(["AWAY"])
-    scenario()
-  })
-}
-
-// ## Callers
-
-// Sends a line on the named connection, which stays open. Returns the reply, which is empty if
-// none came in time.
-fn send(connection: Str, line: Str, timeout: Duration = 10s) -> Text {
-  write_bytes(connection, "{line}\n", timeout).bytes().utf8_lossy().trim_end()
-}
-
-// Returns what the server has sent unasked.
-fn receive(connection: Str) -> Text { write_bytes(connection, "", 1s).bytes().utf8_lossy() }
-
-fn sign_in(connection: Str) { expect send(connection, "AUTH {token}") == "OK" }
-
-// Sends one command on a connection of its own.
-fn ask(line: Str) -> Text {
-  sign_in("caller")
-  reply = send("caller", line)
-  scenarios.close("caller")
-  reply
-}
-
-// A caller sends each of these, and each is accepted.
-fn tell(lines: [Str]) {
-  for line in lines { expect ask(line) == "OK" }
-}
-
-// Returns one field of the heater's status.
-fn status(name: Str) -> Text { field(ask("STATUS"), name) }
-
-fn expect_status(fields: Str) { expect_fields(ask("STATUS"), fields) }
-
-fn expect_record(id: Int, fields: Str) { expect_fields(ask("BOOKING {id}"), fields) }
-
-// Sends WATCH on the connection that's named "watcher".
-fn start_watching() {
-  sign_in("watcher")
-  expect send("watcher", "WATCH").starts_with("OK ")
-}
-
-// The watcher has been sent just one notice, which is the status and has these fields.
-fn expect_notice(fields: Str) {
-  notice = receive("watcher")
-  expect notice == "NOTICE {ask("STATUS")[3..]}\n"
-  expect_fields(notice, fields)
-}
-
-// ## The panel
-
-// Runs the program's own `panel` command, beside the server.
-fn at_panel(words: Str) -> Text { scenarios.run_command("panel {words}").stdout.trim_end() }
-
-// Someone does each of these at the panel, and each is accepted.
-fn press(actions: [Str]) {
-  for words in actions { expect at_panel(words).starts_with("OK") }
-}
-
-// Leaves the heater tripped, but mended and cool, so that only the button stands in the way.
-fn overheat() {
-  press(["BREAK stuck_relay", "ADVANCE 180", "REPAIR", "TAP 600", "ADVANCE 60"])
-  expect status("tripped") == "yes"
-}
-
-// ## The tests
 
 test "a new tank is hot from top to bottom" {
   with_server(() => {
@@ -166,37 +84,6 @@ test "a shutdown doesn't wait for an idle caller" {
   })
 }
 
-test "time passes at the chosen speed, and goes on from where it was after a power cut" {
-  sim.set_max_delay(0ms)  // The test reads the clock just after it ticks.
-  with_server_at(60, () => {
-    wait(90s + 200ms)
-    expect status("time") == "01:30"
-
-    power_loss()
-    wait(5m)
-    start([])
-    expect status("time") == "01:30"
-    wait(10s)
-    expect status("time") == "01:40"
-  })
-}
-
-test "time stands still while the disk is full, and the log says so once" {
-  sim.set_max_delay(0ms)
-  with_server_at(60, () => {
-    wait(10s + 200ms)
-    since = checkpoint()
-    set_disk_fault(:full)
-    wait(20s)
-    expect status("time") == "00:10"
-    expect since.log_lines().count(line => line.contains("time stands still")) == 1
-
-    set_disk_fault(:ok)
-    wait(10s)
-    expect status("time") == "00:20"
-  })
-}
-
 test "time catches up after a save that was only slow" {
   sim.set_max_delay(0ms)
   with_server_at(60, () => {
@@ -225,73 +112,6 @@ test "of callers that ask at once, one's request stands whole" {
     replies = simulate(only: [], () => tasks.map_index(3, i => send("caller-{i}", "PAUSE {i + 1}")))
     expect replies.all(reply => reply == "OK")
     expect status("event_left_s") is "60" | "120" | "180"
-  })
-}
-
-test "a request that can't be saved isn't carried out" {
-  with_server(() => {
-    set_disk_fault(:full)
-    expect ask("PAUSE 5") == "ERR try_later"
-    expect status("event") == "none"
-  })
-}
-
-test "a request that was written but not synced is reported as uncertain" {
-  with_server(() => {
-    sign_in("utility")
-    set_disk_fault(:error)
-    expect send("utility", "PAUSE 5") == "ERR uncertain"
-  })
-}
-
-// The replies to every command that only looks, remote or at the panel.
-fn look() -> List<Text> {
-  lines = ["STATUS", "LAYERS", "ENERGY", "WATCH", "BOOKINGS", "STAGGER"]
-  lines.map(line => ask(line)) + [at_panel("STATUS")]
-}
-
-test "a failing disk changes nothing in what callers and the panel are shown" {
-  (fault, is_new) = (each(scenarios.DiskFault.full, :error), each(true, false))
-  with_server(() => {
-    if not is_new { press(["BREAK leak", "ADVANCE 480"]) }
-    before = look()
-    expect before.all(reply => reply.starts_with("OK "))
-
-    set_disk_fault(fault)
-    expect ask("VACATION 5").starts_with("ERR ")
-    expect look() == before
-  })
-}
-
-// This runs many times, with a crash, a power cut or a disk fault at each write in turn.
-test "whatever fails, a request that was accepted is kept" {
-  with_server(() => {
-    sign_in("utility")
-    reply = simulate(() => send("utility", "PAUSE 5"))
-    if reply == "OK" { expect status("event") == "pause" }
-    if reply == "ERR try_later" { expect status("event") == "none" }
-  })
-}
-
-test "whatever fails, each kind of request that was accepted outlasts a power cut" {
-  set_time_limit(120s)
-  (line, name, before, after) = each(
-    ("PAUSE 5", "event_left_s", "3600", "300"),
-    ("RESUME", "event", "pause", "none"),
-    ("VACATION 1", "vacation_left_s", "172800", "86400"),
-    ("HOME", "vacation", "waiting", "off"),
-    ("PREHEAT 5", "event", "pause", "preheat"),
-  )
-  with_server(() => {
-    tell(["PAUSE 60"])
-    if name.starts_with("vacation") { tell(["VACATION 2"]) }
-    sign_in("utility")
-    reply = simulate(() => send("utility", line))
-    power_loss()
-    start([])
-    if reply == "OK" { expect status(name) == after }
-    if reply == "ERR try_later" { expect status(name) == before }
-    expect status(name) == before or status(name) == after
   })
 }
 
@@ -392,40 +212,6 @@ test "a pause that races with a long bath never outlives the minimum" {
   })
 }
 
-test "no remote command, restart or power cut clears a trip, and the button does" {
-  with_server(() => {
-    overheat()
-    expect ask("RESET") == "ERR unknown"
-    expect ask("PAUSE 5") == "DECLINED tripped" and ask("PREHEAT 5") == "DECLINED tripped"
-    tell(["RESUME", "VACATION 1", "HOME"])
-
-    if each(true, false) { power_loss() } else { send_sigterm() }
-    start([])
-    expect status("tripped") == "yes" and status("element") == "none"
-
-    press(["RESET"])
-    expect status("tripped") == "no" and status("element") == "upper"
-  })
-}
-
-test "the panel shows whether the heater is still tripped, after a RESET that couldn't be saved" {
-  with_server(() => {
-    overheat()
-    set_disk_fault(:error)
-    expect at_panel("RESET") == "ERR uncertain"
-    expect at_panel("STATUS").contains(" tripped=yes ")
-  })
-}
-
-test "whatever fails during a remote request, the heater stays tripped" {
-  with_server(() => {
-    overheat()
-    sign_in("utility")
-    _ = simulate(() => send("utility", "VACATION 1"))
-    expect status("tripped") == "yes"
-  })
-}
-
 test "callers hear of faults only once the sensors have shown them" {
   with_server(() => {
     press(["BREAK leak", "BREAK upper_element"])
@@ -493,20 +279,6 @@ test "a watcher is told when another caller's event replaces one, and when that 
     expect_notice("event=preheat")
     press(["ADVANCE 60"])
     expect_notice("ended=completed")
-  })
-}
-
-test "no remote command or power cut changes the minimum or clears an alarm" {
-  with_server(() => {
-    press(["MINIMUM 150", "BREAK leak", "ADVANCE 10"])
-    for line in ["MINIMUM 0", "REPAIR", "PAUSE 5", "PREHEAT 5", "RESUME", "VACATION 1", "HOME"] {
-      _ = ask(line)
-      expect status("minimum_l") == "150" and status("alarms") == "leak"
-    }
-
-    power_loss()
-    start([])
-    expect status("minimum_l") == "150" and status("alarms") == "leak"
   })
 }
 
@@ -642,36 +414,6 @@ test "of callers that book the same time at once, just one gets it, and just one
     expect booked.sorted() == ["DECLINED overlap", "DECLINED overlap", "OK id=1"]
     expect cancelled.sorted() == ["DECLINED closed", "DECLINED closed", "OK"]
     expect ask("BOOKINGS") == "OK open=none" and status("event") == "none"
-  })
-}
-
-test "cancelled bookings don't erase one that was delivered, though 100 more deliveries do" {
-  with_empty_house(() => {
-    expect ask("BOOK 1 06:00 240") == "OK id=1"
-    press(["ADVANCE 600"])
-    sign_in("utility")
-    for id in 2..=102 {
-      expect send("utility", "BOOK 2 06:00 240") == "OK id={id}"
-      expect send("utility", "CANCEL {id}") == "OK"
-    }
-
-    power_loss()
-    start([])
-    expect ask("BOOKING 1")
-      .ends_with(" state=done paused_s=14400 cuts=0 preheat_wh=3437 window_wh=0")
-    expect ask("BOOKING 2") == "ERR arguments" and ask("CANCEL 3") == "DECLINED closed"
-    expect_record(3, "state=cancelled")
-
-    for round in 0..100 {
-      expect_record(1, "state=done")
-      minute = 601 + 2 * round
-      expect ask("BOOK 1 {minute / 60}:{(minute % 60).zero_pad(2)} 1") == "OK id={103 + round}"
-      press(["ADVANCE 2"])
-    }
-
-    expect ask("BOOKING 1") == "ERR arguments"
-    expect_record(3, "state=cancelled")
-    expect_record(103, "state=done")
   })
 }
 
@@ -812,30 +554,6 @@ test "a booking preheats, pauses and reports what it delivered, and a watcher he
   })
 }
 
-test "a pause that low water cuts starts again once there's water to spare, even after a crash" {
-  with_empty_house(() => {
-    press(["MINIMUM 100"])
-    expect ask("BOOK 1 06:00 240") == "OK id=1"
-    press(["ADVANCE 360", "TAP 260", "ADVANCE 65"])
-    expect_status("element=lower usable_l=99 event=none ended=low_water")
-
-    power_loss()
-    start([])
-    press(["ADVANCE 1"])
-    expect_status("usable_l=163 event=pause event_left_s=10440")
-    press(["ADVANCE 92"])
-    expect_status("time=08:38 event=pause")
-    press(["ADVANCE 2"])
-    expect_status("time=08:40 event=none ended=low_water")
-    press(["ADVANCE 13"])
-    expect_status("time=08:53 event=none")
-    press(["ADVANCE 2"])
-    expect_status("time=08:55 event=pause")
-    press(["ADVANCE 65"])
-    expect_record(1, "state=done paused_s=10740 cuts=2 preheat_wh=3437 window_wh=4575")
-  })
-}
-
 test "a pause that a fault prevented starts at the repair, and one that it cut waits 15 minutes" {
   with_empty_house(() => {
     press(["BREAK leak", "ADVANCE 10"])
@@ -869,72 +587,7 @@ test "raising the minimum cuts a booked pause at once, and the next needs 50 lit
   })
 }
 
-// The first booking, and the heater that it's driving.
-fn look_at_booking() -> List<Text> { [ask("BOOKINGS"), ask("BOOKING 1"), ask("STATUS")] }
-
-test "whatever fails, a booking and its event change together, and what was accepted is kept" {
-  set_time_limit(120s)
-  (line, ids, stage, event) = each(
-    ("BOOK 1 02:00 5", "1,2", "active", "pause"),
-    ("CANCEL 1", "none", "cancelled", "none"),
-    ("PREHEAT 5", "none", "overridden", "preheat"),
-  )
-  with_server(() => {
-    expect ask("BOOK 1 00:01 60") == "OK id=1"
-    press(["ADVANCE 2"])
-    before = look_at_booking()
-    sign_in("utility")
-    reply = simulate(() => send("utility", line))
-    power_loss()
-    start([])
-    if look_at_booking() == before {
-      expect not reply.starts_with("OK")
-    } else {
-      expect reply != "ERR try_later"
-      expect ask("BOOKINGS") == "OK open={ids}" and status("event") == event
-      expect_record(1, "state={stage} paused_s=60 cuts=0")
-    }
-  })
-}
-
-test "a power cut forgets no id, no preheat that has run and no cut" {
-  with_empty_house(() => {
-    expect ask("BOOK 1 01:00 60") == "OK id=1"
-    tell(["RESUME"])
-    expect ask("BOOK 2 01:00 60") == "OK id=2"
-    tell(["CANCEL 2"])
-    power_loss()
-    start([])
-    expect ask("BOOK 2 01:00 60") == "OK id=3"
-    expect at_panel("ADVANCE 59").contains(" event=none ")
-
-    press(["BREAK leak", "ADVANCE 10"])
-    power_loss()
-    start([])
-    press(["REPAIR", "ADVANCE 13"])
-    expect_status("event=none")
-    expect at_panel("ADVANCE 1").contains(" event=pause ")
-    expect_record(1, "cuts=1")
-  })
-}
-
-test "a booking runs by the heater's own clock, and its record can be read while saves fail" {
-  with_server_at(3_600, () => {
-    expect ask("BOOK 1 06:00 240") == "OK id=1"
-    wait(12s)
-    set_disk_fault(:full)
-    expect ask("BOOK 2 06:00 240") == "ERR try_later" and ask("BOOKINGS") == "OK open=none"
-    expect_record(1, "state=done paused_s=14400 cuts=0 window_wh=0")
-  })
-}
-
 // ## The wait after a pause
-
-// Starts an hour's pause with a delay of 20 minutes, and draws enough that the tank needs heat.
-fn pause_and_draw() {
-  tell(["STAGGER 20", "PAUSE 60"])
-  press(["TAP 100"])
-}
 
 test "a new heater has no delay, and setting one after a pause starts no wait" {
   with_empty_house(() => {
@@ -947,26 +600,6 @@ test "a new heater has no delay, and setting one after a pause starts no wait" {
     tell(["STAGGER 120"])
     expect ask("STAGGER") == "OK minutes=120 left_s=0"
     expect_status("element=lower")
-  })
-}
-
-test "a wait outlasts a crash, and its end starts the heating with no notice" {
-  with_empty_house(() => {
-    pause_and_draw()
-    press(["ADVANCE 60"])
-    expect_status("element=none usable_l=156 event=none event_left_s=0 ended=completed")
-    expect ask("STAGGER") == "OK minutes=20 left_s=1200"
-
-    power_loss()
-    start([])
-    start_watching()
-    press(["ADVANCE 19"])
-    expect_status("element=none")
-    expect ask("STAGGER") == "OK minutes=20 left_s=60"
-    press(["ADVANCE 1"])
-    expect_status("element=lower usable_l=155")
-    expect ask("STAGGER") == "OK minutes=20 left_s=0"
-    expect receive("watcher") == ""
   })
 }
 
@@ -1102,29 +735,6 @@ test "a delay takes nothing from what a cut booking delivers" {
   })
 }
 
-test "a minimum that isn't met ends a wait, and neither a lower one nor a crash brings it back" {
-  with_empty_house(() => {
-    tell(["STAGGER 120", "PAUSE 60"])
-    start_watching()
-    press(["TAP 100", "ADVANCE 60"])
-    expect_notice("ended=completed")
-    press(["MINIMUM 156"])
-    expect_status("element=none usable_l=156")
-    expect ask("STAGGER") == "OK minutes=120 left_s=7200"
-    press(["MINIMUM 157"])
-    expect_status("element=lower")
-    expect ask("STAGGER") == "OK minutes=120 left_s=0"
-    expect receive("watcher") == ""
-
-    press(["MINIMUM 120"])
-    power_loss()
-    start([])
-    press(["ADVANCE 10"])
-    expect_status("element=lower")
-    expect ask("STAGGER") == "OK minutes=120 left_s=0"
-  })
-}
-
 test "a pause that low water ends as a vacation rewarms leaves hot water for the homecoming" {
   with_empty_house(() => {
     tell(["STAGGER 120"])
@@ -1176,23 +786,6 @@ test "when callers set the delay and end a pause at once, the wait is one whole 
     replies = simulate(only: [], () => tasks.map_index(3, i => send("caller-{i}", lines[i])))
     expect replies.all(reply => reply == "OK")
     expect ask("STAGGER") is "OK minutes=2 left_s=60" | "OK minutes=2 left_s=120"
-  })
-}
-
-test "whatever fails, a delay that was accepted is kept, and so is the wait that RESUME started" {
-  set_time_limit(120s)
-  (line, after) =
-    each(("STAGGER 5", "OK minutes=5 left_s=0"), ("RESUME", "OK minutes=20 left_s=1200"))
-  with_server(() => {
-    tell(["STAGGER 20", "PAUSE 60"])
-    before = ask("STAGGER")
-    sign_in("utility")
-    reply = simulate(() => send("utility", line))
-    power_loss()
-    start([])
-    if reply == "OK" { expect ask("STAGGER") == after }
-    if reply == "ERR try_later" { expect ask("STAGGER") == before }
-    expect ask("STAGGER") == before or ask("STAGGER") == after
   })
 }
 
@@ -1298,25 +891,5 @@ test "callers that wait out a freeze together catch the clock up once, and can't
       simulate(only: [], () => tasks.map_index(3, i => send("caller-{i}", lines[i], timeout: 10m)))
     expect replies == ["OK", "ERR arguments", "OK"]
     expect_status("time=00:30 event_left_s=3600 vacation_left_s=86400")
-  })
-}
-
-test "a command doesn't catch up on time when saves failed, or when the server was down" {
-  sim.set_max_delay(0ms)
-  with_server_at(60, () => {
-    wait(10s + 200ms)
-    if each(true, false) {
-      set_disk_fault(:full)
-      wait(20s)
-      expect ask("PAUSE 5") == "ERR try_later" and ask("CANCEL 1") == "ERR arguments"
-      set_disk_fault(:ok)
-    } else {
-      power_loss()
-      wait(20s)
-      start([])
-    }
-
-    tell(["PAUSE 5"])
-    expect status("time") == "00:10"
   })
 }
