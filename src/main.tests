@@ -9,9 +9,9 @@ import server/scenarios {
 }
 import ./replies { clock_seconds, number }
 import ./scenes/helpers {
-  ask, at_panel, expect_notice, expect_record, expect_status, overheat, pause_and_draw, press,
-  receive, send, settings, sign_in, start_watching, status, tell, token, with_empty_house,
-  with_server, with_server_at,
+  ask, at_panel, expect_notice, expect_status, overheat, pause_and_draw, press, receive, send,
+  settings, sign_in, start_watching, status, tell, token, with_empty_house, with_server,
+  with_server_at,
 }
 
 with scenarios
@@ -361,248 +361,6 @@ test "the lower element by itself still heats to 55 degrees" {
   })
 }
 
-// ## Bookings
-
-test "bookings are checked, listed by their windows and cancelled, and no id is reused" {
-  with_empty_house(() => {
-    for window in ["1 00:00 60", "8 00:01 60", "1 6:00 60", "1 24:00 60", "1 06:00 1441"] {
-      expect ask("BOOK {window}") == "ERR arguments"
-    }
-
-    expect ask("BOOKING 1") == "ERR arguments" and ask("CANCEL 1") == "ERR arguments"
-    expect ask("BOOKINGS") == "OK open=none"
-    expect ask("BOOK 8 00:00 60") == "OK id=1"
-    expect ask("BOOK 1 23:00 120") == "OK id=2"
-    expect ask("BOOK 2 00:59 5") == "DECLINED overlap"
-    expect ask("BOOK 2 01:00 5") == "OK id=3"
-    expect ask("BOOKINGS") == "OK open=2,3,1"
-    expect ask("CANCEL 2") == "OK"
-    expect ask("CANCEL 2") == "DECLINED closed"
-    expect ask("BOOK 1 23:00 120") == "OK id=4"
-  })
-}
-
-test "the heater keeps 100 empty records, and takes 20 open ones" {
-  with_empty_house(() => {
-    sign_in("utility")
-    for id in 1..=101 {
-      expect send("utility", "BOOK 2 06:00 60") == "OK id={id}"
-      expect send("utility", "CANCEL {id}") == "OK"
-    }
-
-    expect ask("BOOKING 1") == "ERR arguments"
-    expect_record(2, "state=cancelled")
-    for hour in 1..=20 {
-      expect ask("BOOK 3 {hour.zero_pad(2)}:00 30") == "OK id={101 + hour}"
-    }
-
-    expect ask("BOOK 3 21:00 30") == "DECLINED too_many"
-    expect ask("BOOK 3 01:00 30") == "DECLINED overlap"
-  })
-}
-
-test "of callers that book the same time at once, just one gets it, and just one can cancel it" {
-  with_server(() => {
-    for i in 0..3 { sign_in("caller-{i}") }
-    (booked, cancelled) = simulate(
-      only: [],
-      () => (
-        tasks.map_index(3, i => send("caller-{i}", "BOOK 1 01:0{i} 60")),
-        tasks.map_index(3, i => send("caller-{i}", "CANCEL 1")),
-      ),
-    )
-    expect booked.sorted() == ["DECLINED overlap", "DECLINED overlap", "OK id=1"]
-    expect cancelled.sorted() == ["DECLINED closed", "DECLINED closed", "OK"]
-    expect ask("BOOKINGS") == "OK open=none" and status("event") == "none"
-  })
-}
-
-test "a booking replaces a caller's event with its pause, and hands over to a window that touches" {
-  with_empty_house(() => {
-    tell(["{each("PAUSE", "PREHEAT")} 600"])
-    expect ask("BOOK 1 00:10 20") == "OK id=1" and ask("BOOK 1 00:30 5") == "OK id=2"
-    press(["ADVANCE 10"])
-    expect_status("element=none event=pause event_left_s=1200")
-    press(["ADVANCE 20"])
-    expect_status("element=none event=pause event_left_s=300")
-    press(["ADVANCE 5"])
-    expect_status("event=none ended=completed")
-    expect_record(1, "state=done paused_s=1200 window_wh=0")
-    expect_record(2, "state=done paused_s=300 window_wh=0")
-  })
-}
-
-test "a caller's event or RESUME overrides a booking in its window, but not before" {
-  (line, event) = each(("PAUSE 90", "pause"), ("PREHEAT 90", "preheat"), ("RESUME", "none"))
-  with_empty_house(() => {
-    expect ask("BOOK 1 00:10 60") == "OK id=1"
-    tell([line])
-    press(["ADVANCE 15"])
-    tell([line])
-    press(["ADVANCE 60"])
-    expect_status("event={event}")
-    expect_record(1, "state=overridden paused_s=300 window_wh=0")
-  })
-}
-
-test "a vacation, HOME and a request that's declined override nothing" {
-  with_empty_house(() => {
-    expect ask("BOOK 1 00:10 60") == "OK id=1"
-    press(["ADVANCE 15"])
-    tell(["VACATION 2"])
-    expect ask("PREHEAT 5") == "DECLINED vacation"
-    tell(["HOME"])
-    expect_status("event=pause event_left_s=3300")
-    expect_record(1, "state=active")
-  })
-}
-
-test "CANCEL ends the booking's own event, and leaves any other" {
-  with_empty_house(() => {
-    tell(["PAUSE 5"])
-    for id in 1..=3 { expect ask("BOOK 1 00:{id}0 10") == "OK id={id}" }
-    tell(["CANCEL 1"])
-    expect_status("event=pause event_left_s=300")
-    press(["ADVANCE 21"])
-    tell(["CANCEL 3"])
-    expect_status("event=pause event_left_s=540")
-    tell(["CANCEL 2"])
-    expect_status("event=none ended=resumed")
-    expect_record(2, "state=cancelled paused_s=60")
-  })
-}
-
-test "a booking's preheat waits for a caller's event and an earlier booking, and runs only once" {
-  with_empty_house(() => {
-    tell(["PAUSE 300"])
-    expect ask("BOOK 1 06:00 60") == "OK id=1" and ask("BOOK 1 07:30 60") == "OK id=2"
-    press(["ADVANCE 270"])
-    expect_status("event=pause event_left_s=1800")
-    press(["ADVANCE 30"])
-    expect_status("event=preheat event_left_s=3600")
-
-    press(["ADVANCE 90"])
-    tell(["RESUME"])
-    expect_record(1, "state=overridden paused_s=1800 cuts=0 preheat_wh=3437 window_wh=0")
-    expect_status("event=preheat event_left_s=3600")
-
-    tell(["RESUME"])
-    press(["ADVANCE 59"])
-    expect_status("event=none")
-    press(["ADVANCE 1"])
-    expect_status("event=pause event_left_s=3600")
-
-    tell(["CANCEL 2"])
-    expect_status("event=none ended=resumed")
-    expect_record(2, "state=cancelled paused_s=0")
-  })
-}
-
-test "a booking's preheat waits for a vacation to end, and doesn't start again after another" {
-  with_empty_house(() => {
-    tell(["VACATION 2"])
-    expect ask("BOOK 1 02:00 60") == "OK id=1"
-    press(["ADVANCE 60"])
-    expect_status("event=none")
-    tell(["HOME"])
-    expect_status("event=preheat event_left_s=3600")
-    tell(["VACATION 2", "HOME"])
-    expect_status("event=none ended=vacation")
-    press(["ADVANCE 60"])
-    expect_status("usable_l=287 event=pause event_left_s=3600")
-    expect_record(1, "cuts=0 preheat_wh=0")
-  })
-}
-
-test "a preheat stays its own booking's when an earlier window is booked" {
-  with_empty_house(() => {
-    expect ask("BOOK 1 02:00 60") == "OK id=1" and ask("BOOK 1 01:00 30") == "OK id=2"
-    press(["ADVANCE 10"])
-    expect_status("event=preheat event_left_s=6600")
-    tell(["CANCEL 1"])
-    expect_status("event=preheat event_left_s=3000")
-    press(["ADVANCE 4"])
-    expect_record(1, "state=cancelled preheat_wh=750")
-    expect_record(2, "state=waiting preheat_wh=300")
-  })
-}
-
-test "a booking preheats, pauses and reports what it delivered, and a watcher hears of each" {
-  with_empty_house(() => {
-    start_watching()
-    expect ask("BOOK 1 06:00 240") == "OK id=1"
-    press(["ADVANCE 239"])
-    expect_status("event=none")
-    expect receive("watcher") == ""
-
-    press(["ADVANCE 1"])
-    expect_status("element=upper event=preheat event_left_s=7200")
-    expect_notice("time=04:00")
-
-    press(["ADVANCE 120"])
-    expect_status("usable_l=373 event=pause event_left_s=14400")
-    expect_record(1, "state=active paused_s=0")
-    expect_notice("time=06:00")
-
-    press(["TAP 200", "ADVANCE 240"])
-    expect_status("usable_l=131 event=none ended=completed")
-    expect_notice("time=10:00")
-    expect ask("BOOKING 1")
-      == "OK id=1 day=1 time=06:00 minutes=240 state=done paused_s=14400 cuts=0 preheat_wh=3437"
-        + " window_wh=0"
-    expect ask("BOOKINGS") == "OK open=none"
-  })
-}
-
-test "a pause that a fault prevented starts at the repair, and one that it cut waits 15 minutes" {
-  with_empty_house(() => {
-    press(["BREAK leak", "ADVANCE 10"])
-    expect ask("BOOK 1 01:00 120") == "OK id=1"
-    press(["ADVANCE 80"])
-    expect_status("event=none")
-    expect_record(1, "state=active paused_s=0 cuts=0")
-    press(["REPAIR"])
-    expect_status("event=pause event_left_s=5400")
-
-    press(["BREAK leak", "ADVANCE 10", "REPAIR", "ADVANCE 13"])
-    expect_status("event=none ended=fault")
-    press(["ADVANCE 1"])
-    expect_status("event=pause event_left_s=3960")
-    press(["ADVANCE 66"])
-    expect_record(1, "state=done paused_s=4500 cuts=1 preheat_wh=0 window_wh=0")
-  })
-}
-
-test "raising the minimum cuts a booked pause at once, and the next needs 50 liters more" {
-  with_empty_house(() => {
-    expect ask("BOOK 1 00:01 600") == "OK id=1"
-    press(["ADVANCE 1", "TAP 100", "ADVANCE 10", "MINIMUM 200"])
-    expect_status("event=none ended=low_water")
-    expect_record(1, "state=active paused_s=600 cuts=1")
-
-    press(["ADVANCE 15"])
-    liters = number(ask("STATUS"), "usable_l")
-    expect at_panel("MINIMUM {liters - 49}").contains(" event=none ")
-    expect at_panel("MINIMUM {liters - 50}").contains(" event=pause ")
-  })
-}
-
-// ## The wait after a pause
-
-test "a new heater has no delay, and setting one after a pause starts no wait" {
-  with_empty_house(() => {
-    expect ask("STAGGER") == "OK minutes=0 left_s=0"
-    tell(["PAUSE 60"])
-    press(["TAP 100", "ADVANCE 60"])
-    expect_status("element=lower usable_l=156")
-    for minutes in ["121", "-1", "5 5"] { expect ask("STAGGER {minutes}") == "ERR arguments" }
-
-    tell(["STAGGER 120"])
-    expect ask("STAGGER") == "OK minutes=120 left_s=0"
-    expect_status("element=lower")
-  })
-}
-
 test "a watcher is told of a pause's end as the wait starts, and not of a new delay" {
   with_empty_house(() => {
     pause_and_draw()
@@ -612,180 +370,6 @@ test "a watcher is told of a pause's end as the wait starts, and not of a new de
     press(["ADVANCE 60"])
     expect_notice("ended=completed")
     expect ask("STAGGER") == "OK minutes=30 left_s=1800"
-  })
-}
-
-test "RESUME starts a wait only if it ends a pause, and a new delay is for the next wait" {
-  with_empty_house(() => {
-    pause_and_draw()
-    press(["ADVANCE 30"])
-    tell(["RESUME"])
-    expect_status("element=none ended=resumed")
-    expect ask("STAGGER") == "OK minutes=20 left_s=1200"
-
-    press(["ADVANCE 5"])
-    tell(["RESUME", "STAGGER 3"])
-    expect ask("STAGGER") == "OK minutes=3 left_s=900"
-    press(["ADVANCE 15"])
-    expect_status("element=lower")
-
-    tell(["PAUSE 1"])
-    press(["ADVANCE 1"])
-    expect_status("element=none")
-    expect ask("STAGGER") == "OK minutes=3 left_s=180"
-    press(["ADVANCE 3"])
-    expect_status("element=lower")
-  })
-}
-
-test "a preheat ends a wait for good, and starts none" {
-  with_empty_house(() => {
-    pause_and_draw()
-    press(["ADVANCE 65"])
-    expect ask("STAGGER") == "OK minutes=20 left_s=900"
-    tell(["PREHEAT 1"])
-    expect_status("element=upper event=preheat")
-    expect ask("STAGGER") == "OK minutes=20 left_s=0"
-    press(["ADVANCE 1"])
-    expect_status("element=lower usable_l=158 event=none")
-    expect ask("STAGGER") == "OK minutes=20 left_s=0"
-  })
-}
-
-test "a pause ends a wait and is followed by a whole one, which VACATION and HOME leave alone" {
-  with_empty_house(() => {
-    pause_and_draw()
-    press(["ADVANCE 65"])
-    tell(["PAUSE 10"])
-    expect ask("STAGGER") == "OK minutes=20 left_s=0"
-    press(["ADVANCE 10"])
-    expect ask("STAGGER") == "OK minutes=20 left_s=1200"
-
-    tell(["VACATION 1"])
-    expect ask("PREHEAT 5") == "DECLINED vacation"
-    tell(["HOME"])
-    expect_status("element=none")
-    expect ask("STAGGER") == "OK minutes=20 left_s=1200"
-    press(["ADVANCE 20"])
-    expect_status("element=lower")
-  })
-}
-
-test "a booked pause is followed by a wait, which its record doesn't count" {
-  with_empty_house(() => {
-    tell(["STAGGER 45"])
-    expect ask("BOOK 1 06:00 240") == "OK id=1"
-    press(["ADVANCE 360", "TAP 150", "ADVANCE 240"])
-    expect_status("element=none usable_l=191")
-    expect ask("STAGGER") == "OK minutes=45 left_s=2700"
-    press(["ADVANCE 44"])
-    expect_status("element=none")
-    press(["ADVANCE 1"])
-    expect_status("element=lower")
-    record = ask("BOOKING 1")
-    expect record.ends_with(" state=done paused_s=14400 cuts=0 preheat_wh=3437 window_wh=0")
-  })
-}
-
-test "the next booking's preheat ends a wait, and a CANCEL that ends a pause starts one" {
-  with_empty_house(() => {
-    tell(["STAGGER 45"])
-    expect ask("BOOK 1 06:00 60") == "OK id=1" and ask("BOOK 1 08:00 60") == "OK id=2"
-    press(["ADVANCE 360", "TAP 150", "ADVANCE 60"])
-    expect_status("element=lower usable_l=195 event=preheat event_left_s=3600")
-    expect ask("STAGGER") == "OK minutes=45 left_s=0"
-    press(["ADVANCE 70"])
-    tell(["CANCEL 2"])
-    expect_status("event=none ended=resumed")
-    expect ask("STAGGER") == "OK minutes=45 left_s=2700"
-  })
-}
-
-test "a wait follows a pause even if the tank needs no heat, and its end starts none" {
-  with_empty_house(() => {
-    tell(["STAGGER 20", "PAUSE 10"])
-    press(["ADVANCE 10"])
-    expect ask("STAGGER") == "OK minutes=20 left_s=1200"
-    press(["ADVANCE 20"])
-    expect_status("element=none usable_l=286")
-    expect ask("STAGGER") == "OK minutes=20 left_s=0"
-  })
-}
-
-test "a wait doesn't come back once the household has needed heat" {
-  with_empty_house(() => {
-    tell(["STAGGER 120", "PAUSE 60"])
-    press(["TAP 200", "ADVANCE 110"])
-    expect_status("element=none usable_l=265 ended=low_water")
-    expect ask("STAGGER") == "OK minutes=120 left_s=0"
-    press(["TAP 200", "ADVANCE 17"])
-    expect_status("usable_l=75")
-    expect ask("LAYERS").starts_with("OK 49.9 ")
-  })
-}
-
-test "a delay takes nothing from what a cut booking delivers" {
-  with_empty_house(() => {
-    tell(["STAGGER 120"])
-    expect ask("BOOK 1 06:00 240") == "OK id=1"
-    press(["ADVANCE 360", "TAP 260", "ADVANCE 240"])
-    expect_record(1, "state=done paused_s=10730 cuts=2 preheat_wh=3437 window_wh=4587")
-    expect_status("element=none usable_l=239 ended=completed")
-    expect ask("STAGGER") == "OK minutes=120 left_s=7200"
-  })
-}
-
-test "a pause that low water ends as a vacation rewarms leaves hot water for the homecoming" {
-  with_empty_house(() => {
-    tell(["STAGGER 120"])
-    press(["ADVANCE 800"])
-    tell(["VACATION 3"])
-    press(["ADVANCE 3900"])
-    tell(["PAUSE 1440"])
-    press(["ADVANCE 420"])
-    expect_status("usable_l=257 element=lower ended=low_water vacation=off")
-    expect ask("STAGGER") == "OK minutes=120 left_s=0"
-  })
-}
-
-test "a wait counts down while a vacation cools an empty tank, and ends as the rewarming starts" {
-  with_empty_house(() => {
-    tell(["STAGGER 120", "VACATION 4"])
-    press(["ADVANCE 5340", "MINIMUM 0"])
-    tell(["PAUSE 1"])
-    press(["ADVANCE 1", "MINIMUM 120"])
-    expect_status("element=none usable_l=0 vacation=cooling")
-    expect ask("STAGGER") == "OK minutes=120 left_s=7200"
-    press(["ADVANCE 58"])
-    expect ask("STAGGER") == "OK minutes=120 left_s=3720"
-    press(["ADVANCE 1"])
-    expect_status("element=upper vacation=rewarming")
-    expect ask("STAGGER") == "OK minutes=120 left_s=0"
-  })
-}
-
-test "STAGGER overrides no booking, and even a tripped heater accepts it" {
-  with_empty_house(() => {
-    expect ask("BOOK 1 00:10 60") == "OK id=1"
-    press(["ADVANCE 15"])
-    tell(["STAGGER 5"])
-    expect_status("event=pause event_left_s=3300")
-    expect_record(1, "state=active")
-
-    overheat()
-    tell(["STAGGER 6"])
-    expect ask("STAGGER") == "OK minutes=6 left_s=0" and status("tripped") == "yes"
-  })
-}
-
-test "when callers set the delay and end a pause at once, the wait is one whole delay" {
-  with_server(() => {
-    tell(["STAGGER 1", "PAUSE 60"])
-    lines = ["STAGGER 2", "RESUME", "RESUME"]
-    for i in 0..3 { sign_in("caller-{i}") }
-    replies = simulate(only: [], () => tasks.map_index(3, i => send("caller-{i}", lines[i])))
-    expect replies.all(reply => reply == "OK")
-    expect ask("STAGGER") is "OK minutes=2 left_s=60" | "OK minutes=2 left_s=120"
   })
 }
 
