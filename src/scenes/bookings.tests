@@ -80,6 +80,17 @@ test "CANCEL ends the booking's own event, and leaves any other" {
   })
 }
 
+test "a CANCEL that ends a pause leaves a vacation as it is" {
+  with_empty_house(() => {
+    tell(["VACATION 3"])
+    expect ask("BOOK 1 01:00 60") == "OK id=1"
+    press(["ADVANCE 70"])
+    tell(["CANCEL 1"])
+    expect_status("event=none ended=resumed vacation=waiting vacation_left_s=255000")
+    expect_record(1, "state=cancelled paused_s=600")
+  })
+}
+
 // ## The preheat
 
 test "a booking's preheat waits for a caller's event and an earlier booking, and runs only once" {
@@ -236,5 +247,16 @@ test "raising the minimum cuts a booked pause at once, and the next needs 50 lit
     liters = number(ask("STATUS"), "usable_l")
     expect at_panel("MINIMUM {liters - 49}").contains(" event=none ")
     expect at_panel("MINIMUM {liters - 50}").contains(" event=pause ")
+  })
+}
+
+test "a booking delivers nothing once a vacation has cooled the tank" {
+  with_empty_house(() => {
+    tell(["VACATION 365"])
+    press(["ADVANCE 4320"])
+    expect ask("BOOK 5 06:00 60") == "OK id=1"
+    press(["ADVANCE 1900"])
+    expect_status("usable_l=0 vacation=cooling")
+    expect ask("BOOKING 1").ends_with(" state=done paused_s=0 cuts=0 preheat_wh=0 window_wh=0")
   })
 }

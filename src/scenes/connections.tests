@@ -1,6 +1,6 @@
 // Signing in, lines that are refused, and how a connection ends.
-import server/scenarios { checkpoint, send_sigterm, write_bytes }
-import ./helpers { send, sign_in, start_watching, token, with_server }
+import server/scenarios { checkpoint, send_sigterm, wait, write_bytes }
+import ./helpers { send, sign_in, start_watching, token, with_empty_house, with_server }
 
 with scenarios
 
@@ -21,6 +21,21 @@ test "a line that isn't a command closes the connection, and bad arguments don't
     expect reply.bytes() == "ERR unknown\n"
     expect reply.is_closed()
     expect send("other", "x".repeat(2_000)) == "ERR too_long"
+  })
+}
+
+test "a caller that's silent for five minutes is disconnected with no line, unless it's watching" {
+  with_empty_house(() => {
+    sign_in("first")
+    sign_in("second")
+    start_watching()
+    wait(290s)
+    expect send("first", "BOOKINGS") == "OK open=none"
+
+    wait(20s)
+    unasked = write_bytes("second", "", 1s)
+    expect unasked.is_closed() and unasked.bytes() == ""
+    expect send("watcher", "BOOKINGS") == "OK open=none"
   })
 }
 

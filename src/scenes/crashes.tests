@@ -1,10 +1,10 @@
 // What outlasts a crash. A test that begins "whatever fails" runs many times, with a crash, a power
 // cut or a disk fault at each write in turn.
 import sim
-import server/scenarios { power_loss, send_sigterm, set_disk_fault, start, wait }
+import server/scenarios { kill, power_loss, send_sigterm, set_disk_fault, start, wait }
 import ./helpers {
   ask, at_panel, expect_notice, expect_record, expect_status, overheat, pause_and_draw, press,
-  receive, send, sign_in, start_watching, status, tell, with_empty_house, with_server,
+  receive, send, settings, sign_in, start_watching, status, tell, with_empty_house, with_server,
   with_server_at,
 }
 
@@ -81,6 +81,17 @@ test "no remote command or power cut changes the minimum or clears an alarm" {
     power_loss()
     start([])
     expect status("minimum_l") == "150" and status("alarms") == "leak"
+  })
+}
+
+// New heaters once started at 100, and now start at 120. Neither may be read back as the other.
+test "a minimum outlasts a kill, even if it's one that new heaters start with" {
+  liters = each(100, 120)
+  with_empty_house(() => {
+    press(["MINIMUM {liters}"])
+    kill()
+    start([])
+    expect_status("minimum_l={liters}")
   })
 }
 
@@ -265,6 +276,23 @@ test "time passes at the chosen speed, and goes on from where it was after a pow
     expect status("time") == "01:30"
     wait(10s)
     expect status("time") == "01:40"
+  })
+}
+
+test "a restart at another speed goes on from the saved time, at the new speed" {
+  sim.set_max_delay(0ms)
+  with_server_at(3_600, () => {
+    press(["AWAY"])
+    wait(3_500ms)
+    kill()
+    start(settings(0))
+    expect_status("day=1 time=03:00")
+
+    kill()
+    start(settings(60))
+    expect_status("day=1 time=03:00")
+    wait(10s + 200ms)
+    expect_status("day=1 time=03:10")
   })
 }
 

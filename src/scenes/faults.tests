@@ -1,6 +1,7 @@
 // What callers see of a heater that has something broken.
 import server/scenarios
-import ./helpers { ask, expect_status, press, status, tell, with_server }
+import ../replies { number }
+import ./helpers { ask, expect_status, press, status, tell, with_empty_house, with_server }
 
 with scenarios
 
@@ -13,6 +14,15 @@ test "callers hear of faults only once the sensors have shown them" {
     press(["ADVANCE 10"])
     expect status("alarms") == "upper_element,leak" and status("ended") == "fault"
     expect ask("PAUSE 5") == "DECLINED fault"
+  })
+}
+
+test "a stuck relay goes unnoticed if the lower element has burned out" {
+  with_empty_house(() => {
+    press(["BREAK stuck_relay", "BREAK lower_element", "ADVANCE 60"])
+    expect_status("element=lower tripped=no alarms=none")
+    expect number(ask("ENERGY"), "heated_j") == 0
+    tell(["PAUSE 5"])
   })
 }
 

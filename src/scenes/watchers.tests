@@ -1,8 +1,9 @@
 // What a caller that has sent WATCH is told.
 import server/scenarios { wait }
+import ../replies { number }
 import ./helpers {
-  ask, expect_notice, pause_and_draw, press, receive, send, sign_in, start_watching, tell,
-  with_empty_house, with_server,
+  ask, expect_notice, expect_status, pause_and_draw, press, receive, send, sign_in, start_watching,
+  tell, with_empty_house, with_server,
 }
 
 with scenarios
@@ -74,5 +75,20 @@ test "a watcher is told of a pause's end as the wait starts, and not of a new de
     press(["ADVANCE 60"])
     expect_notice("ended=completed")
     expect ask("STAGGER") == "OK minutes=30 left_s=1800"
+  })
+}
+
+test "a watcher isn't told of a vacation's phase that comes and goes inside one ADVANCE" {
+  with_empty_house(() => {
+    tell(["VACATION 9"])
+    press(["ADVANCE 2000"])
+    start_watching()
+    expect_status("vacation=cooling")
+
+    heated = number(ask("ENERGY"), "heated_j")
+    press(["TAP 50", "ADVANCE 1500"])
+    expect number(ask("ENERGY"), "heated_j") > heated  // So it was `waiting` in between.
+    expect_status("vacation=cooling")
+    expect receive("watcher") == ""
   })
 }
