@@ -1,24 +1,61 @@
 #!/usr/bin/env python3
 """Runs the built server, for what a simulation can't show: real sockets, a real kill, many callers
-and the largest commands. PROGRAM is the program's path, and PORT is a free port."""
+and the largest commands. PROGRAM is the program's path, and PORT is a free port.
+
+Each check is given a server with a new heater at speed 0, and sets up whatever else it needs."""
+import contextlib
 import os
 import signal
 import socket
 import subprocess
+import tempfile
 import time
 
 PROGRAM, PORT = os.environ["PROGRAM"], int(os.environ["PORT"])
 TOKEN = os.urandom(16).hex()
 
+RECORDS_KEPT = 100  # of the empty ones, and as many again of the others
 
-def start(speed):
-    server = subprocess.Popen(
-        [PROGRAM, "serve", "--listen", f"127.0.0.1:{PORT}", "--speed", str(speed)],
-        env={**os.environ, "TOKENS": f"utility:{TOKEN}"},
-        stdout=subprocess.PIPE,
-    )
-    assert server.stdout.readline().startswith(b"listening on ")
-    return server
+
+class Server:
+    def start(self, speed):
+        self.process = subprocess.Popen(
+            [PROGRAM, "serve", "--listen", f"127.0.0.1:{PORT}", "--speed", str(speed)],
+            env={**os.environ, "TOKENS": f"utility:{TOKEN}"},
+            stdout=subprocess.PIPE,
+        )
+        assert self.process.stdout.readline().startswith(b"listening on ")
+
+    def stop(self):
+        self.process.terminate()
+        assert self.process.wait(timeout=10) == 0
+
+    def kill(self):
+        self.process.kill()
+        self.process.wait()
+
+
+@contextlib.contextmanager
+def empty_folder():
+    """The server keeps its data and its panel's socket in the current folder."""
+    top = os.getcwd()
+    with tempfile.TemporaryDirectory(dir=top) as folder:
+        os.chdir(folder)
+        try:
+            yield
+        finally:
+            os.chdir(top)
+
+
+@contextlib.contextmanager
+def new_heater():
+    with empty_folder():
+        server = Server()
+        try:
+            server.start(speed=0)
+            yield server
+        finally:
+            server.kill()
 
 
 def fields(reply):
@@ -48,7 +85,13 @@ class Caller:
         return self.receive()
 
 
-def many_callers_are_answered_and_told():
+def read_records(ids):
+    caller = Caller()
+    return {id: fields(caller.ask(f"BOOKING {id}")) for id in ids}
+
+
+def many_callers_are_answered_and_told(_server):
+    """The pause starts at midnight with the family home, so the morning's showers end it."""
     watchers = [Caller() for _ in range(100)]
     callers = [Caller() for _ in range(100)]
     for watcher in watchers:
@@ -63,7 +106,7 @@ def many_callers_are_answered_and_told():
             assert notice.startswith("NOTICE "), notice
 
 
-def the_longest_vacation_ends_with_hot_water_and_the_energy_adds_up():
+def the_longest_vacation_ends_with_hot_water_and_the_energy_adds_up(_server):
     caller = Caller()
     panel("AWAY")
     assert caller.ask("VACATION 365") == "OK"
@@ -78,57 +121,64 @@ def the_longest_vacation_ends_with_hot_water_and_the_energy_adds_up():
     assert came_in == joules["stored_j"] + joules["used_j"] + joules["lost_j"], joules
 
 
-def the_fullest_schedule_is_carried_out():
+def the_fullest_schedule_is_carried_out_and_outlasts_a_kill(server):
     """Returns the records that are kept, by their ids."""
-    caller = Caller()
+    caller, delivered, cancelled = Caller(), [], []
     panel("BACK")
-    for _ in range(6):
+    while len(delivered) <= RECORDS_KEPT:
+        # This is a week with 20 bookings, which is as many as may be open.
         today = int(panel("STATUS")["day"])
         windows = [f"{today + 1} {hour:02}:00 60" for hour in range(15)]
         windows += [f"{today + days} 00:00 1440" for days in range(2, 7)]
         ids = [fields(caller.ask(f"BOOK {window}"))["id"] for window in windows]
         assert caller.ask("BOOKINGS") == "OK open=" + ",".join(ids)
         assert panel("ADVANCE 10080")["alarms"] == "none"
-    panel("AWAY")
-    today = int(panel("STATUS")["day"])
-    for id in range(121, 222):
-        assert caller.ask(f"BOOK {today + 2} 06:00 60") == f"OK id={id}"
-        assert caller.ask(f"CANCEL {id}") == "OK"
+        delivered += ids
 
-    assert caller.ask("BOOKING 20") == "ERR arguments" == caller.ask("BOOKING 121")
-    records = {id: fields(caller.ask(f"BOOKING {id}")) for id in range(21, 121)}
+    today = int(panel("STATUS")["day"])
+    while len(cancelled) <= RECORDS_KEPT:
+        next_id = len(delivered) + len(cancelled) + 1
+        assert caller.ask(f"BOOK {today + 2} 06:00 60") == f"OK id={next_id}"
+        assert caller.ask(f"CANCEL {next_id}") == "OK"
+        cancelled.append(next_id)
+
+    for dropped in delivered[:-RECORDS_KEPT] + cancelled[:-RECORDS_KEPT]:
+        assert caller.ask(f"BOOKING {dropped}") == "ERR arguments"
+    records = read_records(delivered[-RECORDS_KEPT:])
     for record in records.values():
         # An element gives 1.25 watt-hours a second, and only while there's no pause.
         unpaused_s = int(record["minutes"]) * 60 - int(record["paused_s"])
         assert record["state"] == "done" and int(record["window_wh"]) <= unpaused_s * 1.25, record
-    return records | {id: fields(caller.ask(f"BOOKING {id}")) for id in range(122, 222)}
+    records |= read_records(cancelled[-RECORDS_KEPT:])
+
+    server.kill()
+    server.start(speed=0)
+    assert read_records(records.keys()) == records
+    return records
 
 
-def the_records_are_still_there(records):
+def the_longest_wait_outlasts_a_kill(server):
     caller = Caller()
-    assert records == {id: fields(caller.ask(f"BOOKING {id}")) for id in records}
-
-
-def start_the_longest_wait():
-    caller = Caller()
+    panel("AWAY")
     assert caller.ask("STAGGER 120") == "OK" and caller.ask("PAUSE 60") == "OK"
     panel("TAP 60")
     assert panel("ADVANCE 61")["ended"] == "completed"
 
-
-def the_wait_is_still_there_until_its_time_is_up():
+    server.kill()
+    server.start(speed=0)
     assert Caller().ask("STAGGER") == "OK minutes=120 left_s=7140"
     assert panel("ADVANCE 118")["element"] == "none"
     assert panel("ADVANCE 1")["element"] != "none"
 
 
-def trip():
+def a_trip_outlasts_a_kill_until_the_button_is_pressed(server):
+    panel("AWAY")
     panel("BREAK stuck_relay")
     assert panel("ADVANCE 1440")["tripped"] == "yes"
     assert panel("REPAIR")["tripped"] == "yes"
 
-
-def the_trip_is_still_there_until_the_button_is_pressed():
+    server.kill()
+    server.start(speed=3600)
     caller = Caller()
     assert caller.ask("PREHEAT 60") == "DECLINED tripped"
     assert caller.ask("RESET") == "ERR unknown"
@@ -143,15 +193,16 @@ def the_trip_is_still_there_until_the_button_is_pressed():
 
 
 def a_pause_starts_after_a_freeze(server):
-    """The server runs at speed 60."""
+    server.stop()
+    server.start(speed=60)
     caller = Caller()
     panel("MINIMUM 0")
     assert caller.ask("VACATION 1") == "OK"
-    server.send_signal(signal.SIGSTOP)
+    server.process.send_signal(signal.SIGSTOP)
     time.sleep(5)
     caller.send("PAUSE 60")
     thawed = time.monotonic()
-    server.send_signal(signal.SIGCONT)
+    server.process.send_signal(signal.SIGCONT)
     assert caller.receive() == "OK"
     time.sleep(0.2)
 
@@ -161,28 +212,25 @@ def a_pause_starts_after_a_freeze(server):
     assert 86400 - int(status["vacation_left_s"]) >= 5 * 60 - 10, status
 
 
-server = start(speed=0)
-try:
-    many_callers_are_answered_and_told()
-    the_longest_vacation_ends_with_hot_water_and_the_energy_adds_up()
-    records = the_fullest_schedule_is_carried_out()
-    start_the_longest_wait()
-    server.kill()
-    server.wait()
-
-    server = start(speed=0)
-    the_wait_is_still_there_until_its_time_is_up()
-    trip()
-    server.kill()
-    server.wait()
-
-    server = start(speed=3600)
-    the_records_are_still_there(records)
-    the_trip_is_still_there_until_the_button_is_pressed()
-    server.terminate()
-    assert server.wait(timeout=10) == 0
-
-    server = start(speed=60)
+def one_heater_lives_through_them_all(server):
+    """So the kills and the freeze also meet a heater that's a year old and full of records."""
+    many_callers_are_answered_and_told(server)  # This comes first, since it needs midnight.
+    the_longest_vacation_ends_with_hot_water_and_the_energy_adds_up(server)
+    records = the_fullest_schedule_is_carried_out_and_outlasts_a_kill(server)
+    the_longest_wait_outlasts_a_kill(server)
+    a_trip_outlasts_a_kill_until_the_button_is_pressed(server)
     a_pause_starts_after_a_freeze(server)
-finally:
-    server.kill()
+    assert read_records(records.keys()) == records
+
+
+for check in [
+    many_callers_are_answered_and_told,
+    the_longest_vacation_ends_with_hot_water_and_the_energy_adds_up,
+    the_fullest_schedule_is_carried_out_and_outlasts_a_kill,
+    the_longest_wait_outlasts_a_kill,
+    a_trip_outlasts_a_kill_until_the_button_is_pressed,
+    a_pause_starts_after_a_freeze,
+    one_heater_lives_through_them_all,
+]:
+    with new_heater() as server:
+        check(server)
