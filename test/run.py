@@ -2,7 +2,7 @@
 """Runs the built server, for what a simulation can't show: real sockets, a real kill, many callers
 and the largest commands. PROGRAM is the program's path, and PORT is a free port.
 
-Each check is given a server with a new heater at speed 0, and sets up whatever else it needs."""
+A check that takes a server gets a new heater at speed 0, and sets up whatever else it needs."""
 import contextlib
 import os
 import signal
@@ -13,6 +13,8 @@ import time
 
 PROGRAM, PORT = os.environ["PROGRAM"], int(os.environ["PORT"])
 TOKEN = os.urandom(16).hex()
+SERVE = [PROGRAM, "serve", "--listen", f"127.0.0.1:{PORT}"]
+SERVER_ENV = {**os.environ, "TOKENS": f"utility:{TOKEN}"}
 
 RECORDS_KEPT = 100  # of the empty ones, and as many again of the others
 
@@ -20,9 +22,7 @@ RECORDS_KEPT = 100  # of the empty ones, and as many again of the others
 class Server:
     def start(self, speed):
         self.process = subprocess.Popen(
-            [PROGRAM, "serve", "--listen", f"127.0.0.1:{PORT}", "--speed", str(speed)],
-            env={**os.environ, "TOKENS": f"utility:{TOKEN}"},
-            stdout=subprocess.PIPE,
+            [*SERVE, "--speed", str(speed)], env=SERVER_ENV, stdout=subprocess.PIPE
         )
         assert self.process.stdout.readline().startswith(b"listening on ")
 
@@ -223,6 +223,15 @@ def one_heater_lives_through_them_all(server):
     assert read_records(records.keys()) == records
 
 
+def a_server_that_expects_its_data_makes_no_new_heater():
+    with empty_folder():
+        env = {**SERVER_ENV, "DATA_THERE": "1"}
+        ended = subprocess.run(SERVE, env=env, capture_output=True, text=True, timeout=30)
+        assert ended.returncode == 2 and "DATA_THERE" in ended.stderr, ended
+        assert ended.stdout == "" and os.listdir() == [], ended
+
+
+a_server_that_expects_its_data_makes_no_new_heater()
 for check in [
     many_callers_are_answered_and_told,
     the_longest_vacation_ends_with_hot_water_and_the_energy_adds_up,
