@@ -14,8 +14,13 @@ pub type State {
   pub heater: Heater = Heater(),
   pub household: Household = Household(),
   pub readonly schedule: Schedule = Schedule(),
-  pub readonly steps: Size = 0,  // since midnight on the first day
-  pub tick: Size = 0,            // how far it has kept up with real time, as pace.stet counts that
+
+  // The heater's own time, in steps since midnight on the first day. Every reply goes by this.
+  pub readonly steps: Size = 0,
+
+  // The last tick of the real clock that a step was taken for, which only pace.stet uses. It isn't
+  // the time: ADVANCE adds steps with no ticks, and failed saves skip ticks with no steps.
+  pub tick: Size = 0,
 }
 
 pub State is store.Tables
