@@ -13,9 +13,6 @@ import ./vacation { Vacation }
 // any minimum can be met.
 pub type Minimum = Int where 0 <= it <= 200
 
-// A pause doesn't look ahead, so this leaves enough for the showers that come as one ends.
-const first_minimum = 120
-
 pub data Event {
   kind: EventKind,
   steps_left: Size,
@@ -24,7 +21,10 @@ pub data Event {
 
 pub type Controller {
   pub readonly readings: Readings,
-  pub readonly minimum: Minimum = 100,  // This default is only for reading old saves.
+
+  // A pause doesn't look ahead, so this starts high enough for the showers that come as one ends.
+  pub readonly minimum: Minimum = 120,
+
   pub readonly event: Event? = none,
   pub readonly events_started: Size = 0,
   pub readonly last_ending: Ending? = none,  // of the latest event, once it has ended
@@ -38,9 +38,7 @@ pub type Controller {
 }
   claim @event is none or @wait_steps_left == 0
 
-pub fn Controller.new(readings: Readings) -> Controller {
-  Controller { readings, minimum: first_minimum }
-}
+pub fn Controller.new(readings: Readings) -> Controller { Controller { readings } }
 
 pub fn Controller.is_paused(self) -> Bool { @event?.kind == :pause }
 

@@ -44,8 +44,18 @@ const v2_new_hex = concat([
   "0226022602260226022602260226021864000060",
 ])
 
+// This was saved with a version 3 controller after MINIMUM 100, when that was the field's default.
+const v3_minimum_100_hex = concat([
+  "81cb1185a156e49801a001a48efe84c804e81e0f9188fb00ea0cd4fd2d00d4fd2d00d4fd2d00",
+  "d4fd2d00d4fd2d00d4fd2d00d4fd2d00d4fd2d00d4fd2d00d4fd2d00d4fd2d00d4fd2d000000",
+  "8b0000d10612144617af2ee5516e70ba74ec8e3b9f76b103000085ff005305414fca6a6ef900",
+  "00000060e08227cbc6fb000000e0e0840a9e01a0e0c832f6000000e90c260226022602260226",
+  "0226022602260226022602260226021864000060",
+])
+
 test "a heater that was saved with the old starting minimum keeps it" {
   expect open_saved(v2_new_hex).controller.minimum == 100
+  expect open_saved(v3_minimum_100_hex).controller.minimum == 100
 }
 
 // These were saved in a wait, with a version 2 controller and no element on. The first has water to
