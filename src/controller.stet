@@ -3,6 +3,7 @@ part controller_formats
 
 import bytes { Bytes }
 import ./diagnosis { Diagnosis }
+import ./presence
 import ./requests { Answer, BookingId, DelayMinutes, Ending, EventKind, Obstacle, Request }
 import ./sensors { Readings }
 import ./tank { Element, Temperature, steps_per_minute }
@@ -210,8 +211,7 @@ pub spec fn waits_as_due(before: Controller, after: Controller, steps: Int) -> B
 
 // As README.md has it. This is kept apart from `household_needs_heat`, which it checks.
 pub spec fn is_heat_needed(controller: Controller) -> Bool {
-  is_cooling = controller.vacation.steps_left * 10 > 6 * 3_600
-    and controller.vacation.quiet_steps * 10 >= 86_400
   is_short = controller.readings.usable_ml() < controller.minimum * 1_000
-  (is_short or controller.diagnosis.alarms.has(:lower_element)) and not is_cooling
+  (is_short or controller.diagnosis.alarms.has(:lower_element))
+    and presence.is_home_or_due_back(controller.vacation)
 }

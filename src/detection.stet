@@ -1,5 +1,5 @@
-// Proves how soon each fault is reported. The functions start from any heater at all, and return
-// whether the rule held. Nothing calls them.
+// Proves how soon each fault is reported. Each `finds_` function starts from any heater at all, and
+// returns whether the rule held. Nothing outside this file uses any of it.
 part of heater
 
 // What callers and bookings ask for before a step, and what the taps draw in it.
@@ -59,32 +59,6 @@ fn take_requests(edit heater: Heater, requests: [(Request, BookingId?)]) {
   claim identical(heater.tank, old heater.tank) and identical(heater.faults, old heater.faults)
 
   for (request, booking) in requests { _ = heater.request(request, booking) }
-}
-
-fn has_alarm(heater: Heater, fault: Fault) -> Bool { heater.controller.diagnosis.alarms.has(fault) }
-
-// Whether this fault will make the next step's heat differ from what the controller asked for.
-fn shows(heater: Heater, fault: Fault) -> Bool {
-  if not heater.faults.has(fault) { return false }
-  match fault {
-    :upper_element => heater.controller.element == :upper
-    :lower_element => heater.controller.element == :lower
-    :stuck_relay => heater.controller.element is none
-      and not heater.is_tripped
-      and not heater.faults.has(:lower_element)
-    :leak => false
-  }
-}
-
-// The joules that the books would hold against a part, if the thermometers didn't round.
-spec fn evidence(heater: Heater, fault: Fault) -> Int {
-  books = heater.controller.diagnosis
-  match fault {
-    :upper_element => books.upper_shortfall - unseen_joules(heater.tank)
-    :lower_element => books.lower_shortfall - unseen_joules(heater.tank)
-    :stuck_relay => books.surplus + unseen_joules(heater.tank) - diagnosis.rounding_joules
-    :leak => 0
-  }
 }
 
 // Evidence starts no lower than rounding can put it, grows with each step, and raises the alarm

@@ -1,5 +1,5 @@
 // The whole appliance: the tank, its controller, and the wiring and plumbing between them.
-part detection, heater_lemmas
+part heater_words, heater_lemmas, detection
 
 import bytes { Bytes }
 import ./controller {
@@ -7,6 +7,7 @@ import ./controller {
 }
 import ./diagnosis
 import ./faults { Fault, burnout_of }
+import ./presence
 import ./requests { Answer, BookingId, Request }
 import ./sensors
 import ./tank { Element, Tank, layer_count }
@@ -149,41 +150,6 @@ pub type Heater {
   }
 
 pub Heater is Bytes
-
-// These four are for the claims.
-fn owes_hot_water(controller: Controller) -> Bool {
-  controller.vacation.quiet_steps < tank.steps_per_day
-    and not controller.readings.is_tripped
-    and not controller.diagnosis.alarms.has(:lower_element)
-}
-
-// The household counts as home if it drew water in the last day, or if there's no vacation.
-fn relies_on_upper(controller: Controller) -> Bool {
-  (controller.vacation.quiet_steps < tank.steps_per_day or controller.vacation.steps_left == 0)
-    and not controller.readings.is_tripped
-    and controller.diagnosis.alarms.has(:lower_element)
-    and not controller.diagnosis.alarms.has(:upper_element)
-}
-
-spec fn is_preheating(heater: Heater) -> Bool {
-  heater.controller.event?.kind == :preheat and heater.controller.element is not none
-}
-
-// Whether an element is on, or every layer but the bottom one is at 70 degrees already.
-spec fn uses_its_room(heater: Heater) -> Bool {
-  heater.controller.element is not none or heater.tank.layers[1] >= tank.heat_at(700)
-}
-
-// Whether the layers that are at 40 degrees or more have the heat for this many liters at 40. A
-// layer is 16 liters. This is for the claims, and shares nothing with the sensors' arithmetic.
-fn holds_shower_water(water: Tank, liters: Minimum) -> Bool {
-  at_40_degrees = 300 * 6_698
-  16 * water.layers.sum(heat => if heat >= at_40_degrees { heat } else { 0 })
-    >= liters * at_40_degrees
-}
-
-// The heat that the thermometers round away. This is for the claims.
-fn unseen_joules(water: Tank) -> Int { water.layers.sum(heat => heat % tank.joules_per_tenth) }
 
 pub fn Heater.new() -> Heater {
   water = Tank.new()
