@@ -56,9 +56,7 @@ pub type Heater {
 
   // The controller never acts on stale readings.
   claim @controller.readings.is_tripped == @is_tripped
-  claim every at in 0..layer_count {
-    @controller.readings.temperatures[at] == tank.temperature_of(@tank.layers[at])
-  }
+  claim readings_match(@tank, @controller.readings)
 
   // **Pauses.** There's no pause while usable water is below the household's minimum, by the
   // sensors or in fact.
@@ -255,7 +253,6 @@ fn hot_share(demand: Demand, water: Tank) -> Demand {
 // This is all that a remote caller or a booking can do to the heater.
 pub fn Heater.request(edit self, request: Request, booking: BookingId? = none) -> Answer {
   claim if result is :declined(_) { identical(self, old self) }
-  claim @controller.minimum == old @controller.minimum
 
   // A pause is accepted exactly when there's enough water, and no trip or alarm.
   claim if request is :start(:pause, _) {

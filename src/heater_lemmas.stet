@@ -3,10 +3,7 @@ part of heater
 
 // The thermometers round down, so they never show more usable water than there is.
 proof fn readings_are_cautious(water: Tank, readings: sensors.Readings, liters: Minimum) {
-  require every at in 0..layer_count {
-    readings.temperatures[at] == tank.temperature_of(water.layers[at])
-  }
-
+  require readings_match(water, readings)
   claim if readings.usable_ml() >= liters * 1_000 { holds_shower_water(water, liters) }
 }
 
@@ -21,10 +18,7 @@ pub proof fn low_water_is_real(heater: Heater) {
 }
 
 proof fn readings_miss_only_rounding(water: Tank, readings: sensors.Readings) {
-  require every at in 0..layer_count {
-    readings.temperatures[at] == tank.temperature_of(water.layers[at])
-  }
-
+  require readings_match(water, readings)
   claim water.layers.sum() == readings.stored_joules() + unseen_joules(water)
   claim 0 <= unseen_joules(water) <= diagnosis.rounding_joules
 }
@@ -36,14 +30,7 @@ proof fn the_gain_is_estimated_closely(
   before: sensors.Readings,
   after: sensors.Readings,
 ) {
-  require every at in 0..layer_count {
-    before.temperatures[at] == tank.temperature_of(was.layers[at])
-  }
-
-  require every at in 0..layer_count {
-    after.temperatures[at] == tank.temperature_of(now.layers[at])
-  }
-
+  require readings_match(was, before), readings_match(now, after)
   require after.missing_ml() == 0 or after.missing_ml() == leak_flow
   require tank.has_lost_a_step(was, now, after.outflow, after.missing_ml())
 

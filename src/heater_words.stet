@@ -40,6 +40,13 @@ spec fn uses_its_room(heater: Heater) -> Bool {
 
 // ## Readings
 
+// Whether each thermometer shows its own layer as it is now.
+fn readings_match(water: Tank, readings: sensors.Readings) -> Bool {
+  every at in 0..layer_count {
+    readings.temperatures[at] == tank.temperature_of(water.layers[at])
+  }
+}
+
 // The heat that the thermometers round away.
 fn unseen_joules(water: Tank) -> Int { water.layers.sum(heat => heat % tank.joules_per_tenth) }
 
