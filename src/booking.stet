@@ -59,7 +59,22 @@ pub fn Booking.record_step(edit self, event: Event?, joules: Int) {
   if @owns(event, :preheat) { @preheat_joules += joules }
 }
 
-// Starts any event that's due, and notices a cut. This is for the earliest open booking.
+// Where an open booking has got to. It's `ahead` and then `opening`, and from there on it goes
+// between the other two.
+type Phase =
+  | ahead    // Its window hasn't started.
+  | opening  // Its window has started, and it has yet to try its pause.
+  | pausing  // Its own pause was under way when it last looked at the heater.
+  | held_up  // An obstacle prevented or cut its pause.
+
+fn Booking.phase(self, now: Size) -> Phase {
+  if now < @window.start { return :ahead }
+  if @stage is :waiting { return :opening }
+  if @was_pausing { :pausing } else { :held_up }
+}
+
+// Does the one job that its phase has: it starts its preheat, opens its window, notices a cut or
+// tries its pause again. This is for the earliest open booking.
 pub fn Booking.follow(edit self, edit heater: Heater, now: Size) {
   require now < @window.end()
 
@@ -76,31 +91,38 @@ pub fn Booking.follow(edit self, edit heater: Heater, now: Size) {
   // So it preheats once at most.
   claim @has_preheated == (was.has_preheated or is_preheat_owed)
 
-  if now < @window.start {
-    if @is_preheat_due(heater.controller, now) {
-      @has_preheated = heater.request(:start(:preheat, @window.start - now), @id) is :accepted
-    }
-  } else if @stage is :waiting {
-    @stage = :active
-    @try_pause(edit heater, now)
-  } else if @was_pausing {
-    // A caller that ended the pause would have closed the booking, so this was an obstacle.
-    if not @owns(heater.controller.event, :pause) {
-      @was_pausing = false
-      @last_cut_at = now
-      @cuts += 1
-    }
-  } else if @is_retry_due(heater.controller, now) {
-    @try_pause(edit heater, now)
+  match @phase(now) {
+    :ahead => if @is_preheat_due(heater.controller, now) { @try_preheat(edit heater, now) }
+    :opening => @open_window(edit heater, now)
+    :pausing => if @is_cut(heater.controller) { @record_cut(now) }
+    :held_up => if @is_retry_due(heater.controller, now) { @try_pause(edit heater, now) }
   }
+}
+
+fn Booking.is_preheat_due(self, controller: Controller, now: Size) -> Bool {
+  @window.start - now <= preheat_lead_steps and not @has_preheated and controller.event is none
+}
+
+fn Booking.try_preheat(edit self, edit heater: Heater, now: Size) {
+  @has_preheated = heater.request(:start(:preheat, @window.start - now), @id) is :accepted
+}
+
+fn Booking.open_window(edit self, edit heater: Heater, now: Size) {
+  @stage = :active
+  @try_pause(edit heater, now)
 }
 
 fn Booking.try_pause(edit self, edit heater: Heater, now: Size) {
   @was_pausing = heater.request(:start(:pause, @window.end() - now), @id) is :accepted
 }
 
-fn Booking.is_preheat_due(self, controller: Controller, now: Size) -> Bool {
-  @window.start - now <= preheat_lead_steps and not @has_preheated and controller.event is none
+// A caller that ended the pause would have closed the booking, so only an obstacle can have.
+fn Booking.is_cut(self, controller: Controller) -> Bool { not @owns(controller.event, :pause) }
+
+fn Booking.record_cut(edit self, now: Size) {
+  @was_pausing = false
+  @last_cut_at = now
+  @cuts += 1
 }
 
 fn Booking.is_retry_due(self, controller: Controller, now: Size) -> Bool {
