@@ -9,7 +9,7 @@ import ./tank { steps_per_day }
 
 const max_steps_ahead = 7 * steps_per_day
 const max_open = 20
-const max_closed = 100  // of the empty records, and as many again of the others
+const max_closed_per_kind = 100  // The two kinds of record are the empty ones and the others.
 
 // Why a booking can't be made or cancelled.
 pub type Refusal =
@@ -150,13 +150,13 @@ pub fn Schedule.follow(edit self, edit heater: Heater, now: Size) {
   if edit @open.first() is some(first) { first.follow(edit heater, now) }
 }
 
+// Makes an open booking the newest record. If its kind has no more room, the oldest of those goes.
 fn Schedule.close(edit self, at: Size, stage: Stage) {
   require at < @open.size, stage is :done | :cancelled | :overridden
 
   record = Booking { ..@open.remove(at), stage }
-  is_empty = record.is_empty()
-  if @closed.count(entry => entry.is_empty() == is_empty) >= max_closed
-      and @closed.find_where(entry => entry.is_empty() == is_empty) is some(oldest) {
+  same_kind = @closed.filter(entry => entry.is_empty() == record.is_empty())
+  if same_kind.size >= max_closed_per_kind and @closed.find(same_kind[0]) is some(oldest) {
     _ = @closed.remove(oldest)
   }
 
