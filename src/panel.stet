@@ -15,8 +15,10 @@ import ./tank { steps_per_minute }
 
 type MinutesAhead = Int where 0 <= it <= 7 * 24 * 60
 
+type Command = status | change(Action)
+
+// A command that has to be saved before it's answered.
 type Action =
-  | status
   | set_minimum(Minimum)
   | reset
   | damage(Fault)
@@ -25,10 +27,14 @@ type Action =
   | set_away(Bool)
   | advance(MinutesAhead)
 
-fn parse(line: [u8]) -> Action {
+fn parse(line: [u8]) -> Command {
   text = line.utf8() else fail BadLine.unknown
-  match text.words().list() {
-    ["STATUS"] => :status
+  words = text.words().list()
+  if words is ["STATUS"] { :status } else { :change(parse_action(words)) }
+}
+
+fn parse_action(words: [Str]) -> Action {
+  match words {
     ["MINIMUM", liters] =>
       :set_minimum(Minimum.of(parse_number(liters)) else fail BadLine.arguments)
     ["RESET"] => :reset
@@ -50,7 +56,6 @@ fn parse(line: [u8]) -> Action {
 // Returns the reply, which shows the status after the action.
 fn run(edit state: State, action: Action) -> Text {
   match action {
-    :status => {}
     :set_minimum(minimum) => state.heater.set_minimum(minimum)
     :reset => if not state.heater.press_reset() { return "DECLINED too_hot" }
     :damage(fault) => state.heater.damage(fault)
@@ -65,10 +70,10 @@ fn run(edit state: State, action: Action) -> Text {
 }
 
 fn respond(line: [u8]) -> Text {
-  action = parse(line) catch e { return "ERR {e.name}" }
+  command = parse(line) catch e { return "ERR {e.name}" }
 
   // Looking isn't a change, so it works even while nothing can be saved.
-  if action is :status { return "OK {report.status(database.state())}" }
+  :change(action) = command else return "OK {report.status(database.state())}"
 
   pace.change(state => run(edit state, action)) catch e {
     Log.line("can't save an action at the panel: {e}")

@@ -1,6 +1,8 @@
 import ./requests { steps_in }
 
-fn press(edit state: State, line: Str) -> Text { run(edit state, parse(line)) }
+fn press(edit state: State, line: Str) -> Text {
+  run(edit state, parse_action(line.words().list()))
+}
 
 test "raising the minimum above what's left ends a pause at once" {
   var state = State()
@@ -36,3 +38,5 @@ test "the reset button does nothing while the tank is still too hot" {
 }
 
 expect parse("BREAK window") fails :arguments
+expect parse("STATUS") == :status
+expect parse("STATUS now") fails :arguments
