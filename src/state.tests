@@ -130,7 +130,8 @@ test "only the try at a window's start needs no spare water" {
   expect state.heater.controller.is_paused() == is_paused
 }
 
-test "with the family home, the longest delay holds the heat back after 56 windows until it's short" {
+// The family is home, and there are two windows a day for four weeks.
+test "after each booked pause, heating starts just when the two-hour wait is up or water is short" {
   var state = State()
   state.heater.set_minimum(100)  // Then every pause lasts to its window's end.
   _ = state.request(:stagger(120))

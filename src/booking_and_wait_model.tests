@@ -235,7 +235,7 @@ test "bookings agree with a plain model, whatever happens" (happenings: List<Hap
   }
 }
 
-test "so do the waits, and the bookings of a heater that has a delay" (
+test "with any delay, waits and bookings agree with a plain model, whatever happens" (
   minutes: DelayMinutes,
   happenings: List<Happening>,
 ) {
