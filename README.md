@@ -1,35 +1,67 @@
 # Grid responsive water heater
-A TCP server that plays one water heater, which a power utility can use as a flexible load. The tank
-is 192 liters in twelve layers, with two elements of 4,500 watts, and a made-up family draws it
-down. Callers ask it to pause, heat early or go on vacation, or book a pause ahead. It decides whether
-it can, reports its stored energy and hot water, and works out from its sensors when something is
-broken.
+This program is a TCP server that plays one electric water heater. It shows how a rental company could
+offer its heaters to a power utility as a flexible load, while protecting the household's showers. The
+utility books a pause for its peak hours. The heater stores heat beforehand, stays off for as long as
+the household has enough hot water, and keeps a record of what it delivered.
 
-## Running it
-Build it with `stet build`. Then, in bash:
+A caller can also ask it to pause or heat at once, or to go on vacation. The heater decides whether it
+can, reports its stored energy and hot water, and works out from its sensors when something is broken.
+Its tank holds 192 liters in twelve layers and has two elements of 4,500 watts, and a made-up family
+draws it down.
+
+## Book a pause, and read what it delivered
+Build the program with `stet build`, and then run this in bash, from the same folder. It starts a new
+heater, books a pause from 17:00 to 21:00 on its first day, and skips ahead to the end of that. The
+comments show each reply, or part of it. The server also logs that it has no data or backups yet.
 
     TOKEN=$(openssl rand -hex 16)
-    TOKENS=utility:$TOKEN tmp/main serve --listen 127.0.0.1:9000 --speed 0 &
+    TOKENS=utility:$TOKEN tmp/main serve --listen 127.0.0.1:9000 --speed 0 --data "$(mktemp -d)" &
     sleep 1
 
     exec 3<>/dev/tcp/127.0.0.1/9000
     ask() { echo "$*" >&3; read -r reply <&3; echo "$reply"; }
-    ask AUTH $TOKEN                  # OK
-    ask PAUSE 600                    # OK
-    tmp/main panel ADVANCE 480       # The morning's showers end the pause: ended=low_water
-    tmp/main panel BREAK leak
-    tmp/main panel ADVANCE 10        # alarms=leak
-    ask PAUSE 60                     # DECLINED fault
+    ask AUTH $TOKEN               # OK
+    ask BOOK 1 17:00 240          # OK id=1
+    tmp/main panel ADVANCE 960    # time=16:00 event=preheat
+    tmp/main panel ADVANCE 120    # time=18:00 event=pause
+    tmp/main panel ADVANCE 180    # time=21:00 event=none ended=completed
+    ask BOOKING 1                 # state=done paused_s=14400 cuts=0 preheat_wh=3562 window_wh=0
     kill $!
 
-`--speed` is simulated seconds per real second, up to 3600, and is 1 by default. At 0, only ADVANCE
-moves time. The heater is saved in `--data` (data/ by default). TOKENS is `name:token` pairs with
-commas between them. The connection isn't encrypted, so put a tunnel around it on a real network.
+The record says that the heater paused for all four hours (`paused_s`), and that nothing cut the pause
+short (`cuts`). It took 3,562 watt-hours to preheat, and none during the window.
 
-Time stands still while the server is down or its saves fail. After a frozen process or a hung disk, it
-catches up. A command that changes anything, a caller's or the panel's, takes effect after the missed
-time, and is early by one real second plus one ten-second step at most. But a stall during the command's
-own save counts as time that passed after it.
+## Running it
+`tmp/main serve` runs the heater, and takes these settings.
+
+| Setting | What it does |
+|-|-|
+| `TOKENS` | This variable lists who may call, as `name:token` pairs with commas between them |
+| `--listen` | Callers connect to this address. Nothing is encrypted, so put a tunnel around it on a real network |
+| `--speed` | This is the simulated seconds per real second, up to 3600, and is 1 by default. At 0, only the panel's ADVANCE moves time |
+| `--data` | The heater is saved in this folder, which is data/ by default |
+| `--socket` | The front panel listens at this path, which is panel.sock by default |
+| `DATA_THERE=1` | With this variable, the server exits with 2 if it finds no saved heater, and doesn't make a new one |
+
+The heater's time moves in steps of ten seconds. It stands still while the server is down or its saves
+fail. But after a *stall*, which is a frozen process or a hung save, it catches up. A command that changes
+anything, whether a caller's or the panel's, takes effect after the time that was missed, and is early by
+one real second plus one step at most. A stall in the command's own save counts as time that passed
+after it.
+
+## Limits
+- data/ is relative, so a start from another folder makes a new heater, unless `DATA_THERE=1` is set.
+- The saves are kept in a journal in that folder. If it's cut short by hand after the server was killed,
+  the heater loses its last saves, even a trip.
+- A panel command that times out may still run.
+- A token with a space in it can never sign in.
+- A watcher may not be shown a change that comes and goes inside one ADVANCE, or inside one second of a
+  fast clock.
+- A higher minimum protects more showers, and cuts more pauses.
+- A pause doesn't look ahead, and only ends once usable water is below the minimum. So a very long one
+  can cost a shower.
+- The heater can't tell whether the household wanted a vacation. A household that comes home during
+  one may find no usable water, and its first draw starts the heating.
 
 ## The protocol
 A request is one line, and so is its reply. The first line has to be `AUTH token`. Every length of
@@ -49,7 +81,7 @@ time is in the heater's own, simulated time.
 | `STAGGER minutes` | Sets the *delay* in heating after a pause, from 0 to 120 minutes. It starts at 0, and is never declined |
 | `STAGGER` | Reports the delay, and the seconds that a wait has to go, as `minutes=20 left_s=1200` |
 | `STATUS` | Reports the fields below, as `name=value` |
-| `WATCH` | The same, and from then on sends `NOTICE` and the status, between replies, when `event`, `vacation`, `tripped` or `alarms` changes |
+| `WATCH` | Reports them too, and from then on sends `NOTICE` and the status, between replies, when `event`, `vacation`, `tripped` or `alarms` changes |
 | `LAYERS` | Reports each layer's temperature, from the top down |
 | `ENERGY` | Reports joules: `initial_j` + `heated_j` = `stored_j` + `used_j` + `lost_j` |
 
@@ -72,14 +104,8 @@ preheat). After `ERR arguments` or `ERR try_later` nothing has changed. After `E
 reply, a request may have been saved, so ask for the status or the bookings. A failed sign-in,
 `ERR unknown`, `ERR too_long` and `ERR full` close the connection.
 
-A pause doesn't look ahead, and only ends once usable water is below the minimum. So a very long one can
-cost a shower.
-
 While there's a `lower_element` alarm, the upper element heats to 70 °C in place of 55 °C, to keep
 the showers warm until the repair.
-
-The heater can't tell whether the household wanted a vacation. A household that comes home during
-one may find no usable water, and its first draw starts the heating.
 
 ## Bookings
 BOOK takes a *window* of 1 to 1440 minutes, which starts later than now and at most seven days ahead.
@@ -124,13 +150,13 @@ it goes back to its ordinary heating. So a fleet's heaters needn't all come on t
 
 ## The front panel
 `tmp/main panel COMMAND` stands for someone at the heater. It goes through a Unix socket (`--socket`,
-panel.sock by default) that answers only the user who runs the server. It prints the status.
+panel.sock by default) that answers only the user who runs the server, and it prints the status.
 If whoever listens there isn't the user who runs the command, or that can't be told, the command sends
 nothing, prints `ERR auth` and exits with 1.
 
 | Command | What it does |
 |-|-|
-| `STATUS` | Nothing else |
+| `STATUS` | Prints the status, and changes nothing |
 | `MINIMUM liters` | Sets the household's minimum, from 0 to 200. It starts at 120, and a saved heater keeps its own |
 | `RESET` | Clears a trip. It's `DECLINED too_hot` until the tank is below 75 °C |
 | `BREAK fault`, `REPAIR` | Causes one of the faults under `alarms`, or mends them all and clears the alarms |
@@ -139,7 +165,12 @@ nothing, prints `ERR auth` and exits with 1.
 | `ADVANCE minutes` | Skips ahead, by up to a week |
 
 ## What's proved
-These hold after every command and every ten-second step, whatever is broken, and whether a caller or a
+`stet prove` checks the claims in the code for every input, and `stet test --scripts` runs the tests. In
+short, it's proved that a pause never goes on below the household's minimum, that only the reset button
+clears a trip, and that a booking keeps to its window and counts its own pauses exactly. The wording of
+replies, the pace of the clock and what survives a crash are only tested.
+
+The rules below hold after every command and every step, whatever is broken, and whether a caller or a
 booking started the event. They say what the heater does with a request once it has it. That a caller's
 line reaches it as that request, and that the reply tells the truth, are only tested. *Switched on* is
 what the heater chooses, so a stuck relay may power the lower element when neither is switched on.
@@ -209,17 +240,48 @@ system gives.
 - A watcher is due a notice whenever an event has started or ended since its last one, or `vacation`,
   `tripped` or `alarms` is different. Sending the notice is only tested.
 
-The rest is only tested. That includes finding a fault from spells of under a minute, how much of the
-family's water comes out cold, how true the physics is to a real tank, when a vacation cools and
-rewarms it, the pace of the clock and that commands come after the time it missed, parsing, the wording
-and figures of replies, and that trips, bookings, waits and accepted requests survive a crash. The
-proofs don't rule out a panic: overflow of the counters and balances is checked at run time.
+## What's only tested
+Everything else is only tested. The tests check that:
+- lines are parsed rightly, and replies have the right wording and figures
+- trips, bookings, waits and accepted requests survive a crash
+- the clock keeps its pace, and commands come after the time that it missed
+- a fault is found from spells of under a minute
+- a vacation cools and rewarms the tank when it should
+- the tank behaves much as a real one does, and little of the family's water comes out cold
+
+The proofs don't rule out a panic, since overflow of the counters and balances is checked at run time.
+NOTES.md lists the rules that must always hold, and the smaller ones that this page leaves out.
 
 ## How it's built
-In src/, **tank** is the water, and **household** draws it. **controller** decides, from the
-**sensors** alone, with **thermostat**, **vacation** and **diagnosis**. **heater** wires them together,
-and has most of the claims. Its parts are **detection**, which proves how soon faults are found, and
-**heater_lemmas**. **schedule** keeps each **booking**, which asks the heater for events as a caller
-would, and **promises** has the words for their claims. **state** is what's saved, and **pace** moves
-its time and makes every change to it. **remote** and **panel** handle connections, with **protocol**
-and **report**.
+A command comes in through `remote` or `panel`, and `pace` saves it as a change to the `state`. There the
+`schedule` asks the `heater` for events as a caller would, and the heater's `controller` decides. Each
+name below is a .stet file in src/.
+
+| Area | File | What it holds |
+|-|-|-|
+| The server | `main` | The settings, the start of the server and the panel command |
+| | `remote`, `panel` | A caller's connection, and the panel's |
+| | `protocol`, `report` | How a caller's line is parsed, and how a reply is worded |
+| | `pace` | The clock, which every change goes through |
+| | `state` | All that's saved |
+| Bookings | `schedule` | The open bookings and the closed records |
+| | `booking` | One booking's phases and its record |
+| The appliance | `heater` | The tank and the controller wired together, with most of the claims |
+| | `tank`, `household` | The water, and the family that draws it |
+| | `sensors`, `faults` | What can be measured, and what can break |
+| Decisions | `controller` | Events, waits and which element is on, going by the sensors alone |
+| | `thermostat`, `vacation`, `diagnosis` | The choice of element, a vacation's phases and the alarms |
+| | `requests` | What can be asked of it, and its answers |
+| | `controller_formats` | How it's saved, and how older saves open |
+| Claims | `heater_words`, `promises` | The words for the heater's claims, and for the bookings' |
+| | `presence` | The three senses in which the household is home |
+| | `heater_lemmas`, `detection` | Facts that the heater's proofs use, and the proof of how soon faults are found |
+
+| Tests | What they do |
+|-|-|
+| A .tests file beside a module | It tests that module |
+| src/rules.tests | It tries the rules on generated lives of a heater |
+| src/booking_and_wait_model.tests | It compares bookings and waits with a slow model |
+| src/scenes/ | These run the whole server on a simulated network, disk and clock. Each subject has a file, and they share helpers.tests |
+| src/helpers.tests, src/replies.tests | These help other tests to drive a heater and to read a reply |
+| test/run.py | It runs the built server, with real sockets and kills and the largest inputs |
